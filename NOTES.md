@@ -1,0 +1,19 @@
+# Notes
+
+## Open questions about the spec
+- SPEC.md asks for "clearly stated results" for empty input, infinities, invalid numbers and
+  overflow, and doesn't say which. Here they are failures that name the problem, and never an
+  infinity or a NaN. So the total of 1 and infinity is refused, where IEEE arithmetic gives infinity.
+  The one exception is the total of no numbers, which is 0.
+- SPEC.md doesn't say whether "variance" divides by n or by n - 1. Both are offered, each by name.
+
+## Rules that must always hold
+1. My total is within the documented bound of the true sum, however much the numbers cancel and
+   whatever their order. A plain compensated loop's total is within its documented bound too.
+2. My mean and variance are within their documented bounds, even if the numbers are huge and close
+   together.
+3. A variance is never negative, and it's exactly 0 if all my numbers are the same.
+4. An answer is always a finite number. If there's none, I'm told why, and which number was at fault.
+5. I'm only told of an overflow if the answer itself is too large, and not just a step on the way.
+6. No list of numbers crashes or hangs my app.
+7. Twenty million numbers are summarized in a few seconds at most.
