@@ -1,0 +1,27 @@
+import ../tests/exact { Exact }
+
+// An F64 that's far from overflow.
+type Moderate = F64 where it.abs() <= 1e300
+
+fn exactly(x: Compensated) -> Exact { Exact.of(x.value).plus(Exact.of(x.error)) }
+
+test "two_sum keeps a tiny number, on either side of a huge one" {
+  expect two_sum(1e100, 1.0) == Compensated { value: 1e100, error: 1.0 }
+  expect two_sum(1.0, 1e100) == Compensated { value: 1e100, error: 1.0 }
+}
+
+test "two_sum loses nothing" (a: Moderate, b: Moderate) {
+  expect exactly(two_sum(a, b)).equals(Exact.of(a).plus(Exact.of(b)))
+}
+
+test "plus keeps both corrections when the values cancel" {
+  expect two_sum(1e100, 1.0).plus(two_sum(-1e100, 2.0)) == Compensated.of(3.0)
+}
+
+test "plus is off by at most 3u² of the magnitudes" (a: [Moderate; 2], b: [Moderate; 2]) {
+  left = two_sum(a[0], a[1])
+  right = two_sum(b[0], b[1])
+  error = exactly(left.plus(right)).minus(exactly(left).plus(exactly(right))).abs()
+  magnitudes = exactly(left).abs().plus(exactly(right).abs())
+  expect error.is_at_most(magnitudes.times(Exact.of(3.001.ldexp(-106))))
+}
