@@ -42,6 +42,12 @@ pub fn Exact.times(self, other: Exact) -> Exact {
   }
 }
 
+pub fn Exact.over(self, divisor: Int) -> Exact {
+  require divisor > 0
+
+  Exact { numerator: @numerator, denominator: @denominator.mul_int(divisor) }
+}
+
 pub fn Exact.abs(self) -> Exact {
   Exact { numerator: @numerator.abs(), denominator: @denominator }
 }

@@ -1,0 +1,45 @@
+// The hot loop: several compensated sums that run side by side, one in each lane of a vector.
+
+import ./compensated { Compensated, two_sum }
+
+// With AVX2 this is four vectors of values and four of errors, which keeps the adders busy and
+// still fits in the registers. It's the same on every processor, so that the answers are too.
+const lane_count = 16
+
+// A lane adds up its errors with ordinary, rounded additions. Left alone, that sum could grow with
+// n, and what it loses with n². So after each block it's moved into the lane's value.
+//
+// The error bound in README.md depends on this number. Let u be 2^-53, and A the sum of all the
+// magnitudes. In row k of a block the lanes' errors come to at most (k + 1)uA, so rounding them
+// loses at most (k + 1)u²A. Over 64 rows that averages 33.5u²A for a row, or 2.1u²A for a number.
+// Joining the lanes loses at most 45u²A, and each leftover number 2u²A. That's under 4nu²A in all.
+const rows_per_block = 64
+
+// Returns the sum of `term` of each number.
+pub simd fn sum_of(numbers: [F64], term: pure fn(F64) -> F64) -> Compensated {
+  var values = [0.0; lane_count], errors = [0.0; lane_count]
+  var at: Size = 0
+  while at + lane_count <= numbers.size {
+    block_end = min(at + rows_per_block * lane_count, numbers.size)
+    while at + lane_count <= block_end {
+      for lane in 0..lane_count {
+        step = two_sum(values[lane], term(numbers[at + lane]))
+        values[lane] = step.value
+        errors[lane] += step.error
+      }
+
+      at += lane_count
+    }
+
+    for lane in 0..lane_count {
+      folded = two_sum(values[lane], errors[lane])
+      values[lane] = folded.value
+      errors[lane] = folded.error
+    }
+  }
+
+  var sum = Compensated.of(0.0)
+  for lane in 0..lane_count { sum = sum.plus(two_sum(values[lane], errors[lane])) }
+  for number in numbers[at..] { sum = sum.plus(Compensated.of(term(number))) }
+  sum
+}

@@ -1,0 +1,36 @@
+// The true answers for a list of finite numbers, and the error bounds that README.md gives. The
+// bounds are worked out exactly too, so a test has no tolerance of its own.
+
+import ./exact { Exact }
+
+pub type Truth { count: Int, sum: Exact, magnitudes: Exact }
+
+pub fn Truth.of(numbers: [F64]) -> Truth {
+  var sum = Exact.of(0.0), magnitudes = Exact.of(0.0)
+  for number in numbers {
+    exact = Exact.of(number)
+    sum = sum.plus(exact)
+    magnitudes = magnitudes.plus(exact.abs())
+  }
+
+  Truth { count: numbers.size, sum, magnitudes }
+}
+
+// The bound is u|S| + 4nu²A.
+pub fn Truth.allows_total(self, total: F64) -> Bool {
+  is_within(total, @sum, times_u(1, @sum.abs()).plus(@second_order(4 * @count)))
+}
+
+// The bound is u|S| + 4n²u²A.
+pub fn Truth.allows_plain_total(self, total: F64) -> Bool {
+  is_within(total, @sum, times_u(1, @sum.abs()).plus(@second_order(4 * @count * @count)))
+}
+
+// Returns factor * u²A.
+fn Truth.second_order(self, factor: Int) -> Exact { times_u(factor, times_u(1, @magnitudes)) }
+
+fn times_u(factor: Int, x: Exact) -> Exact { x.times(Exact.of_int(factor)).over(1 << 53) }
+
+fn is_within(answer: F64, truth: Exact, bound: Exact) -> Bool {
+  answer.is_finite() and Exact.of(answer).minus(truth).abs().is_at_most(bound)
+}
