@@ -9,6 +9,16 @@ pub type Shape =
   | clustered  // Neighboring floats, far from 0.
   | tiny       // Around and below the smallest normal float.
 
+// Returns numbers near the largest F64 and their opposites, with `extra` among them. So the true
+// sum is `extra`, though a running total soon overflows.
+pub fn overflowing(pairs: Size, extra: F64, seed: Int) -> List<F64> {
+  var rng = random.new(seed)
+  huge = List.filled_by(pairs, _ => with_exponent(edit rng, 1018, 1022))
+  var numbers = huge + huge.map(number => -number) + [extra]
+  rng.shuffle(edit numbers)
+  numbers
+}
+
 pub fn make(shape: Shape, count: Size, seed: Int) -> List<F64> {
   var rng = random.new(seed)
   center = with_exponent(edit rng, -400, 400)

@@ -1,0 +1,61 @@
+import careful_sums { Problem, total }
+import ./samples
+import ./truth { Truth }
+
+const largest = F64.max_value()
+const infinity = F64.infinity()
+
+// These are in the first row, at both sides of a block's end, in the last row and left over.
+fn some_index() -> Size { each(0, 15, 1023, 1024, 1039, 1040, 1042) }
+
+test "a NaN is reported wherever it is" {
+  var numbers = List.filled(1043, each(1.0, largest))
+  index = some_index()
+  numbers[index] = F64.nan()
+  expect total(numbers) fails :not_a_number(index)
+}
+
+test "an infinity is reported wherever it is" {
+  var numbers = List.filled(1043, each(1.0, largest))
+  index = some_index()
+  numbers[index] = each(infinity, -infinity)
+  expect total(numbers) fails :infinite(index)
+}
+
+test "the first bad number is the one that's reported" {
+  expect total([1.0, infinity, -infinity, F64.nan()]) fails :infinite(1)
+  expect total([1.0, F64.nan(), infinity]) fails :not_a_number(1)
+}
+
+test "a total that's too large is an overflow" {
+  expect total(List.filled(each(2, 16, 32, 2000), each(largest, -largest))) fails :overflow
+}
+
+test "a total overflows just where it would round to infinity" {
+  half_step = 1.0.ldexp(970)
+  expect total([largest, half_step * 0.999]) == largest
+  expect total([largest, half_step]) fails :overflow
+}
+
+test "a running total may overflow on the way" {
+  count = each(2, 16, 40, 2000)
+  expect total(List.filled(count, largest) + List.filled(count - 1, -largest)) == largest
+  expect total([largest, largest, -largest, -largest, 0.1]) == 0.1
+}
+
+test "an overflow in just the correction isn't an overflow of the total" {
+  near = (-1.5).ldexp(971)
+  expect total([near, largest]) == near + largest
+  expect total([largest, near]) == near + largest
+}
+
+test "a total that overflows on the way is within its bound" (pairs: u8, seed: Int) {
+  numbers = samples.overflowing(pairs, each(0.0, 5e-324, 1e290, -largest / 3.0), seed)
+  expect Truth.of(numbers).allows_total(total(numbers))
+}
+
+test "a problem reads as a sentence" {
+  expect "{Problem.not_a_number(3)}" == "the value at index 3 isn't a number"
+  expect "{Problem.infinite(0)}" == "the value at index 0 is infinite"
+  expect "{Problem.overflow}" == "the answer is too large"
+}
