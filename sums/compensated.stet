@@ -26,3 +26,15 @@ pub fn Compensated.plus(self, other: Compensated) -> Compensated {
   values = two_sum(@value, other.value)
   two_sum(values.value, values.error + (@error + other.error))
 }
+
+// Divides by a whole number. It's off by at most about 4u² times the quotient, unless that's tiny.
+pub fn Compensated.divided_by(self, count: F64) -> Compensated {
+  quotient = @value / count
+  remainder = (-quotient).mul_add(count, @value)  // This is exact, since it's only rounded once.
+  two_sum(quotient, (remainder + @error) / count)
+}
+
+// Multiplies by a power of two, which is exact unless it overflows or underflows.
+pub fn Compensated.scaled_by(self, power_of_two: F64) -> Compensated {
+  Compensated { value: @value * power_of_two, error: @error * power_of_two }
+}

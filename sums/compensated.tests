@@ -25,3 +25,11 @@ test "plus is off by at most 3u² of the magnitudes" (a: [Moderate; 2], b: [Mode
   magnitudes = exactly(left).abs().plus(exactly(right).abs())
   expect error.is_at_most(magnitudes.times(Exact.of(3.001.ldexp(-106))))
 }
+
+test "divided_by is off by at most 4u² of the quotient" (parts: [Moderate; 2], less_one: u32) {
+  count = Int(less_one) + 1
+  dividend = two_sum(parts[0], parts[1])
+  quotient = exactly(dividend).over(count)
+  error = exactly(dividend.divided_by(F64(count))).minus(quotient).abs()
+  expect error.is_at_most(quotient.abs().times(Exact.of(4.001.ldexp(-106))).plus(Exact.of(5e-324)))
+}

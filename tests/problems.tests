@@ -1,4 +1,4 @@
-import careful_sums { Problem, total }
+import careful_sums { Problem, mean, total }
 import ./samples
 import ./truth { Truth }
 
@@ -13,6 +13,7 @@ test "a NaN is reported wherever it is" {
   index = some_index()
   numbers[index] = F64.nan()
   expect total(numbers) fails :not_a_number(index)
+  expect mean(numbers) fails :not_a_number(index)
 }
 
 test "an infinity is reported wherever it is" {
@@ -20,6 +21,7 @@ test "an infinity is reported wherever it is" {
   index = some_index()
   numbers[index] = each(infinity, -infinity)
   expect total(numbers) fails :infinite(index)
+  expect mean(numbers) fails :infinite(index)
 }
 
 test "the first bad number is the one that's reported" {
@@ -55,6 +57,7 @@ test "a total that overflows on the way is within its bound" (pairs: u8, seed: I
 }
 
 test "a problem reads as a sentence" {
+  expect "{Problem.empty}" == "there are no numbers"
   expect "{Problem.not_a_number(3)}" == "the value at index 3 isn't a number"
   expect "{Problem.infinite(0)}" == "the value at index 0 is infinite"
   expect "{Problem.overflow}" == "the answer is too large"

@@ -26,6 +26,12 @@ pub fn Truth.allows_plain_total(self, total: F64) -> Bool {
   is_within(total, @sum, times_u(1, @sum.abs()).plus(@second_order(4 * @count * @count)))
 }
 
+// The bound is u|M| + 8u²A + 2^-1074.
+pub fn Truth.allows_mean(self, mean: F64) -> Bool {
+  truth = @sum.over(@count)
+  is_within(mean, truth, times_u(1, truth.abs()).plus(@second_order(8)).plus(Exact.of(5e-324)))
+}
+
 // Returns factor * u²A.
 fn Truth.second_order(self, factor: Int) -> Exact { times_u(factor, times_u(1, @magnitudes)) }
 
