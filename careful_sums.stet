@@ -1,4 +1,4 @@
-// Accurate totals and means of long lists of floats, by compensated summation.
+// Accurate totals, means and variances of long lists of floats, by compensated summation.
 //
 // An answer is always finite. Where there's no such answer, the call fails with a Problem.
 //
@@ -12,7 +12,8 @@ import ./sums/lanes
 
 // Why there's no answer. If several numbers aren't finite, it's about the first of them.
 pub type Problem =
-  | empty               // There are no numbers to take a mean of.
+  | empty               // A mean or a variance needs some numbers.
+  | only_one            // A sample variance needs at least two.
   | not_a_number(Size)  // The number at this index is a NaN.
   | infinite(Size)      // The number at this index is an infinity.
   | overflow            // The answer is too large for an F64.
@@ -21,6 +22,7 @@ Problem is Shown {
   fn text(self) -> Text {
     match self {
       :empty => "there are no numbers"
+      :only_one => "a sample variance needs at least two numbers"
       :not_a_number(index) => "the value at index {index} isn't a number"
       :infinite(index) => "the value at index {index} is infinite"
       :overflow => "the answer is too large"
@@ -34,9 +36,46 @@ pub fn total(numbers: [F64]) -> F64 fails Problem { sum_of_numbers(numbers).tota
 
 // Returns the mean of the numbers, even if their total is too large for an F64. If the true mean is
 // M, the result is within u|M| + 8u²A + 2^-1074 of it.
-pub fn mean(numbers: [F64]) -> F64 fails Problem {
-  if numbers.is_empty() { fail :empty }
-  sum_of_numbers(numbers).divided_by(numbers.size).value
+pub fn mean(numbers: [F64]) -> F64 fails Problem { sum_of_numbers(numbers).mean(numbers.size) }
+
+// Returns the sum of the squared deviations from the mean, divided by n. If the true variance is V,
+// the result is within 8uV + 2^-1073 of it.
+pub fn population_variance(numbers: [F64]) -> F64 fails Problem {
+  summarize(numbers).population_variance()
+}
+
+// Like `population_variance`, but divides by n - 1, so it needs at least two numbers.
+pub fn sample_variance(numbers: [F64]) -> F64 fails Problem { summarize(numbers).sample_variance() }
+
+// All the answers for one list. Each method returns or fails just as the function of that name
+// does, so a variance that overflows doesn't cost you the total or the mean.
+pub type Summary { pub readonly count: Size, sum: Sum, squared_deviations: Sum }
+
+// Does the work for all the answers, in two passes. It only fails for a NaN or an infinity.
+pub fn summarize(numbers: [F64]) -> Summary fails Problem {
+  sum = sum_of_numbers(numbers)
+  squared_deviations = if numbers.is_empty() {
+    Sum { scaled: Compensated.of(0.0) }
+  } else {
+    sum_of_squared_deviations(numbers, sum.divided_by(numbers.size))
+  }
+
+  Summary { count: numbers.size, sum, squared_deviations }
+}
+
+pub fn Summary.total(self) -> F64 fails Problem { @sum.total() }
+
+pub fn Summary.mean(self) -> F64 fails Problem { @sum.mean(@count) }
+
+pub fn Summary.population_variance(self) -> F64 fails Problem {
+  if @count == 0 { fail :empty }
+  unless_overflowed(@squared_deviations.divided_by(@count).value)
+}
+
+pub fn Summary.sample_variance(self) -> F64 fails Problem {
+  if @count == 0 { fail :empty }
+  if @count == 1 { fail :only_one }
+  unless_overflowed(@squared_deviations.divided_by(@count - 1).value)
 }
 
 // A sum that overflows is done again with its terms scaled down by this. A list has at most 2^56
@@ -47,10 +86,12 @@ const shrink = 1.0.ldexp(-64)
 // Stands for `scaled * scale`, which may be too large for an F64.
 type Sum { scaled: Compensated, scale: F64 = 1.0 }
 
-fn Sum.total(self) -> F64 fails Problem {
-  value = @scaled.value * @scale
-  if not value.is_finite() { fail :overflow }
-  value
+fn Sum.total(self) -> F64 fails Problem { unless_overflowed(@scaled.value * @scale) }
+
+// A mean lies among its numbers, so it can't overflow.
+fn Sum.mean(self, count: Size) -> F64 fails Problem {
+  if count == 0 { fail :empty }
+  @divided_by(count).value
 }
 
 // The division comes before the scaling, so that it only overflows if the quotient is too large.
@@ -58,6 +99,11 @@ fn Sum.divided_by(self, count: Size) -> Compensated {
   require count > 0
 
   @scaled.divided_by(F64(count)).scaled_by(@scale)
+}
+
+fn unless_overflowed(answer: F64) -> F64 fails Problem {
+  if not answer.is_finite() { fail :overflow }
+  answer
 }
 
 fn sum_of_numbers(numbers: [F64]) -> Sum fails Problem {
@@ -71,3 +117,22 @@ fn sum_of_numbers(numbers: [F64]) -> Sum fails Problem {
 
   Sum { scaled: lanes.sum_of(numbers, number => number * shrink), scale: 1.0 / shrink }
 }
+
+// Nothing is subtracted from these squares, which is why a variance is never negative. Each is off
+// by at most 5u: 2u in its deviation, which counts twice, and u in the product.
+fn sum_of_squared_deviations(numbers: [F64], center: Compensated) -> Sum {
+  sum = lanes.sum_of(numbers, number => square(deviation(number, center)))
+  if sum.is_finite() { return Sum { scaled: sum } }
+
+  // If this overflows too, the sum is over 2^1150, and no count could bring the variance in range.
+  scaled = lanes.sum_of(numbers, number => square(deviation(number, center) * shrink))
+  Sum { scaled, scale: 1.0 / square(shrink) }
+}
+
+// The center's correction matters when the numbers are close together. The mean of two neighboring
+// floats is halfway between them, and measuring from either one would double their variance.
+inline fn deviation(number: F64, center: Compensated) -> F64 {
+  (number - center.value) - center.error
+}
+
+inline fn square(x: F64) -> F64 { x * x }

@@ -1,4 +1,4 @@
-import careful_sums { Problem, mean, total }
+import careful_sums { Problem, mean, population_variance, sample_variance, total }
 import ./samples
 import ./truth { Truth }
 
@@ -14,6 +14,8 @@ test "a NaN is reported wherever it is" {
   numbers[index] = F64.nan()
   expect total(numbers) fails :not_a_number(index)
   expect mean(numbers) fails :not_a_number(index)
+  expect population_variance(numbers) fails :not_a_number(index)
+  expect sample_variance(numbers) fails :not_a_number(index)
 }
 
 test "an infinity is reported wherever it is" {
@@ -22,11 +24,14 @@ test "an infinity is reported wherever it is" {
   numbers[index] = each(infinity, -infinity)
   expect total(numbers) fails :infinite(index)
   expect mean(numbers) fails :infinite(index)
+  expect population_variance(numbers) fails :infinite(index)
+  expect sample_variance(numbers) fails :infinite(index)
 }
 
 test "the first bad number is the one that's reported" {
   expect total([1.0, infinity, -infinity, F64.nan()]) fails :infinite(1)
   expect total([1.0, F64.nan(), infinity]) fails :not_a_number(1)
+  expect sample_variance([F64.nan()]) fails :not_a_number(0)
 }
 
 test "a total that's too large is an overflow" {
@@ -58,6 +63,7 @@ test "a total that overflows on the way is within its bound" (pairs: u8, seed: I
 
 test "a problem reads as a sentence" {
   expect "{Problem.empty}" == "there are no numbers"
+  expect "{Problem.only_one}" == "a sample variance needs at least two numbers"
   expect "{Problem.not_a_number(3)}" == "the value at index 3 isn't a number"
   expect "{Problem.infinite(0)}" == "the value at index 0 is infinite"
   expect "{Problem.overflow}" == "the answer is too large"

@@ -3,17 +3,18 @@
 
 import ./exact { Exact }
 
-pub type Truth { count: Int, sum: Exact, magnitudes: Exact }
+pub type Truth { count: Int, sum: Exact, magnitudes: Exact, squares: Exact }
 
 pub fn Truth.of(numbers: [F64]) -> Truth {
-  var sum = Exact.of(0.0), magnitudes = Exact.of(0.0)
+  var sum = Exact.of(0.0), magnitudes = Exact.of(0.0), squares = sum.times(sum)
   for number in numbers {
     exact = Exact.of(number)
     sum = sum.plus(exact)
     magnitudes = magnitudes.plus(exact.abs())
+    squares = squares.plus(exact.times(exact))
   }
 
-  Truth { count: numbers.size, sum, magnitudes }
+  Truth { count: numbers.size, sum, magnitudes, squares }
 }
 
 // The bound is u|S| + 4nu²A.
@@ -30,6 +31,13 @@ pub fn Truth.allows_plain_total(self, total: F64) -> Bool {
 pub fn Truth.allows_mean(self, mean: F64) -> Bool {
   truth = @sum.over(@count)
   is_within(mean, truth, times_u(1, truth.abs()).plus(@second_order(8)).plus(Exact.of(5e-324)))
+}
+
+// The bound is 8uV + 2^-1073. The divisor is n for a population, and n - 1 for a sample.
+pub fn Truth.allows_variance(self, variance: F64, divisor: Int) -> Bool {
+  // With no rounding, the textbook shortcut is safe, and it's independent of the package's method.
+  truth = @squares.minus(@sum.times(@sum).over(@count)).over(divisor)
+  is_within(variance, truth, times_u(8, truth).plus(Exact.of(1e-323)))
 }
 
 // Returns factor * u²A.
