@@ -17,6 +17,17 @@ pub fn Truth.of(numbers: [F64]) -> Truth {
   Truth { count: numbers.size, sum, magnitudes, squares }
 }
 
+// Returns the truth about a list that has `copies` of each of these numbers.
+pub fn Truth.repeated(self, copies: Int) -> Truth {
+  factor = Exact.of_int(copies)
+  Truth {
+    count: @count * copies,
+    sum: @sum.times(factor),
+    magnitudes: @magnitudes.times(factor),
+    squares: @squares.times(factor),
+  }
+}
+
 // The bound is u|S| + 4nu²A.
 pub fn Truth.allows_total(self, total: F64) -> Bool {
   is_within(total, @sum, times_u(1, @sum.abs()).plus(@second_order(4 * @count)))

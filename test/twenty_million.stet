@@ -1,0 +1,61 @@
+// Summarizes lists of the size that SPEC.md speaks of, and checks their answers and their time.
+//
+// Each list is a shuffle of many copies of a short one, so its true answers are quick to work out.
+
+import careful_sums
+import random
+import ../tests/plain
+import ../tests/samples { Shape }
+import ../tests/truth { Truth }
+
+const distinct_count = 5_001
+const copies = 4_001
+const time_limit = 3s
+
+data Mismatch { what: Text }
+
+fn check(what: Str, holds: Bool) {
+  if not holds { fail Mismatch { what } }
+}
+
+fn shuffled_copies(numbers: [F64]) -> List<F64> {
+  var all = List<F64>(), rng = random.new(1)
+  for _ in 0..copies { all.extend(numbers) }
+  rng.shuffle(edit all)
+  all
+}
+
+fn check_summary(name: Str, short_list: [F64], variance_overflows: Bool = false) {
+  truth = Truth.of(short_list).repeated(copies)
+  numbers = shuffled_copies(short_list)
+
+  start = Clock.monotonic()
+  summary = careful_sums.summarize(numbers)
+  elapsed = Clock.monotonic() - start
+  Console.print("{name}: {summary.count.with_commas()} numbers in {elapsed}")
+
+  check("time", elapsed <= time_limit)
+  check("total", truth.allows_total(summary.total()))
+  check("mean", truth.allows_mean(summary.mean()))
+  if variance_overflows {
+    _ = summary.sample_variance() catch :overflow { return }
+    fail Mismatch { what: "overflow" }
+  }
+
+  check("plain total", truth.allows_plain_total(plain.total(numbers)))
+  check("population variance", truth.allows_variance(summary.population_variance(), numbers.size))
+  check("sample variance", truth.allows_variance(summary.sample_variance(), numbers.size - 1))
+}
+
+fn main() {
+  for shape in Shape.all {
+    check_summary(shape.name, samples.make(shape, distinct_count, 1))
+  }
+
+  // This is the slowest path, where each sum is done twice.
+  check_summary(
+    "overflowing",
+    samples.overflowing(distinct_count / 2, 1e300, 1),
+    variance_overflows: true,
+  )
+}
