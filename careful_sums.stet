@@ -7,6 +7,8 @@
 
 pub module
 
+must not panic
+
 import ./sums/compensated { Compensated }
 import ./sums/lanes
 
@@ -30,22 +32,72 @@ Problem is Shown {
   }
 }
 
+// Says whether the list really has this problem. Whether an overflow is real is left to the tests.
+spec fn has_problem(numbers: [F64], problem: Problem) -> Bool {
+  match problem {
+    :empty => numbers.size == 0
+    :only_one => numbers.size == 1
+    :not_a_number(index) => is_first_bad(numbers, index) and numbers[index].is_nan()
+    :infinite(index) => is_first_bad(numbers, index) and not numbers[index].is_nan()
+    :overflow => numbers.size > 0
+  }
+}
+
+spec fn is_first_bad(numbers: [F64], index: Int) -> Bool {
+  0 <= index < numbers.size
+    and not numbers[index].is_finite()
+    and every before in 0..index { numbers[before].is_finite() }
+}
+
 // Returns the sum of the numbers, or 0 if there are none. If the true sum is S, the result is
 // within u|S| + 4nu²A of it. A running total that overflows on the way does no harm.
-pub fn total(numbers: [F64]) -> F64 fails Problem { sum_of_numbers(numbers).total() }
+pub fn total(numbers: [F64]) -> F64 fails Problem {
+  claim terminates
+  claim never allocates
+  claim if fails Problem(problem) { has_problem(numbers, problem) }
+  claim if succeeds { result.is_finite() }
+  claim if numbers.is_empty() { succeeds and result == 0.0 }
+
+  sum_of_numbers(numbers).total()
+}
 
 // Returns the mean of the numbers, even if their total is too large for an F64. If the true mean is
 // M, the result is within u|M| + 8u²A + 2^-1074 of it.
-pub fn mean(numbers: [F64]) -> F64 fails Problem { sum_of_numbers(numbers).mean(numbers.size) }
+pub fn mean(numbers: [F64]) -> F64 fails Problem {
+  claim terminates
+  claim never allocates
+  claim if fails Problem(problem) { has_problem(numbers, problem) }
+  claim if numbers.is_empty() { fails :empty }
+  claim if numbers.size > 0 and numbers.all(number => number.is_finite()) { succeeds }
+  tested claim if succeeds { result.is_finite() }
+
+  sum_of_numbers(numbers).mean(numbers.size)
+}
 
 // Returns the sum of the squared deviations from the mean, divided by n. If the true variance is V,
 // the result is within 8uV + 2^-1073 of it.
 pub fn population_variance(numbers: [F64]) -> F64 fails Problem {
+  claim terminates
+  claim never allocates
+  claim if fails Problem(problem) { has_problem(numbers, problem) }
+  claim if succeeds { result.is_finite() }
+  claim if numbers.is_empty() { fails :empty }
+  tested claim if succeeds { result >= 0.0 }
+
   summarize(numbers).population_variance()
 }
 
 // Like `population_variance`, but divides by n - 1, so it needs at least two numbers.
-pub fn sample_variance(numbers: [F64]) -> F64 fails Problem { summarize(numbers).sample_variance() }
+pub fn sample_variance(numbers: [F64]) -> F64 fails Problem {
+  claim terminates
+  claim never allocates
+  claim if fails Problem(problem) { has_problem(numbers, problem) }
+  claim if succeeds { result.is_finite() }
+  claim if numbers.size < 2 { fails }
+  tested claim if succeeds { result >= 0.0 }
+
+  summarize(numbers).sample_variance()
+}
 
 // All the answers for one list. Each method returns or fails just as the function of that name
 // does, so a variance that overflows doesn't cost you the total or the mean.
@@ -53,6 +105,11 @@ pub type Summary { pub readonly count: Size, sum: Sum, squared_deviations: Sum }
 
 // Does the work for all the answers, in two passes. It only fails for a NaN or an infinity.
 pub fn summarize(numbers: [F64]) -> Summary fails Problem {
+  claim terminates
+  claim never allocates
+  claim if fails Problem(problem) { has_problem(numbers, problem) }
+  claim if numbers.all(number => number.is_finite()) { succeeds }
+
   sum = sum_of_numbers(numbers)
   squared_deviations = if numbers.is_empty() {
     Sum { scaled: Compensated.of(0.0) }
@@ -107,6 +164,8 @@ fn unless_overflowed(answer: F64) -> F64 fails Problem {
 }
 
 fn sum_of_numbers(numbers: [F64]) -> Sum fails Problem {
+  tested claim succeeds == numbers.all(number => number.is_finite())
+
   // An infinity or a NaN spoils any sum that it gets into, so the usual case needs no other check.
   sum = lanes.sum_of(numbers, number => number)
   if sum.is_finite() { return Sum { scaled: sum } }

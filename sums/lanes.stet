@@ -17,6 +17,8 @@ const rows_per_block = 64
 
 // Returns the sum of `term` of each number.
 pub simd fn sum_of(numbers: [F64], term: pure fn(F64) -> F64) -> Compensated {
+  claim if numbers.is_empty() { result.value == 0.0 and result.error == 0.0 }
+
   var values = [0.0; lane_count], errors = [0.0; lane_count]
   var at: Size = 0
   while at + lane_count <= numbers.size {

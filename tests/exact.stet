@@ -24,7 +24,7 @@ pub fn Exact.of(x: F64) -> Exact {
 
 pub fn Exact.plus(self, other: Exact) -> Exact {
   if @denominator == other.denominator {
-    return Exact { numerator: @numerator.add(other.numerator), denominator: @denominator }
+    return Exact { numerator: @numerator.add(other.numerator), denominator: copy @denominator }
   }
 
   Exact {
