@@ -29,7 +29,7 @@ pub fn Truth.repeated(self, copies: Int) -> Truth {
 }
 
 // The bound is u|S| + 4nu²A.
-pub fn Truth.allows_total(self, total: F64) -> Bool {
+pub fn Truth.allows_total(self, total: F64?) -> Bool {
   is_within(total, @sum, times_u(1, @sum.abs()).plus(@second_order(4 * @count)))
 }
 
@@ -45,7 +45,7 @@ pub fn Truth.allows_mean(self, mean: F64) -> Bool {
 }
 
 // The bound is 8uV + 2^-1073. The divisor is n for a population, and n - 1 for a sample.
-pub fn Truth.allows_variance(self, variance: F64, divisor: Int) -> Bool {
+pub fn Truth.allows_variance(self, variance: F64?, divisor: Int) -> Bool {
   // With no rounding, the textbook shortcut is safe, and it's independent of the package's method.
   truth = @squares.minus(@sum.times(@sum).over(@count)).over(divisor)
   is_within(variance, truth, times_u(8, truth).plus(Exact.of(1e-323)))
@@ -56,6 +56,8 @@ fn Truth.second_order(self, factor: Int) -> Exact { times_u(factor, times_u(1, @
 
 fn times_u(factor: Int, x: Exact) -> Exact { x.times(Exact.of_int(factor)).over(1 << 53) }
 
-fn is_within(answer: F64, truth: Exact, bound: Exact) -> Bool {
-  answer.is_finite() and Exact.of(answer).minus(truth).abs().is_at_most(bound)
+// An answer of none stands for an overflow, which is right if the bound reaches past every F64.
+fn is_within(answer: F64?, truth: Exact, bound: Exact) -> Bool {
+  value = answer else return not truth.abs().plus(bound).is_at_most(Exact.of(F64.max_value()))
+  value.is_finite() and Exact.of(value).minus(truth).abs().is_at_most(bound)
 }

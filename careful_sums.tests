@@ -1,0 +1,39 @@
+// Tries every rule at once, on lists from the whole range of floats. The tests in tests/ take one
+// answer at a time, on the lists that are hardest for it.
+
+import ./tests/truth { Truth }
+
+const largest = F64.max_value()
+
+// These are where a number, a sum or a square overflows or underflows.
+const extremes = [0.0, 5e-324, 2.3e-308, 1.6e-162, 1.0, 1.3e154, 1e292, largest / 3.0, largest]
+
+test "any finite numbers get accurate answers, or a true overflow" (
+  numbers: List<F64>,
+  copies: u8,
+) {
+  finite = numbers.filter(number => number.is_finite())
+  expect_right_answers(repeated([0.0, 0.0] + finite, 1 + Int(copies) % 20))
+}
+
+test "so does each mix of extreme numbers" {
+  mix = [each(extremes), each(extremes) * each(1.0, -1.0), each(0.1, largest, -largest)]
+
+  // One copy is too short for the lanes, and eleven fill two rows with one left over.
+  expect_right_answers(repeated(mix, each(1, 11)))
+}
+
+fn repeated(numbers: [F64], copies: Size) -> List<F64> {
+  List.filled_by(numbers.size * copies, i => numbers[i % numbers.size])
+}
+
+fn expect_right_answers(numbers: [F64]) {
+  truth = Truth.of(numbers)
+  expect truth.allows_total(some(total(numbers)) catch :overflow { none })
+  expect truth.allows_mean(mean(numbers))
+
+  population = some(population_variance(numbers)) catch :overflow { none }
+  sample = some(sample_variance(numbers)) catch :overflow { none }
+  expect truth.allows_variance(population, numbers.size)
+  expect truth.allows_variance(sample, numbers.size - 1)
+}
