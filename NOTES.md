@@ -17,3 +17,7 @@
 5. I'm only told of an overflow if the answer itself is too large, and not just a step on the way.
 6. No list of numbers crashes or hangs my app.
 7. Twenty million numbers are summarized in a few seconds at most.
+
+## Other rules
+- The mean of copies of a number is exactly that number.
+- A total or a variance of zero is never negative zero. A negative mean that rounds to zero may be.
