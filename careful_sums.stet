@@ -145,7 +145,8 @@ type Sum { scaled: Compensated, scale: F64 = 1.0 }
 
 fn Sum.total(self) -> F64 fails Problem { unless_overflowed(@scaled.value * @scale) }
 
-// A mean lies among its numbers, so it can't overflow.
+// A mean lies among its numbers, so it can't overflow. Before it's rounded, it's off by an nth of
+// the sum's 4nu²A, and by at most 4u²A more from the division.
 fn Sum.mean(self, count: Size) -> F64 fails Problem {
   if count == 0 { fail :empty }
   @divided_by(count).value
@@ -178,7 +179,10 @@ fn sum_of_numbers(numbers: [F64]) -> Sum fails Problem {
 }
 
 // Nothing is subtracted from these squares, which is why a variance is never negative. Each is off
-// by at most 5u: 2u in its deviation, which counts twice, and u in the product.
+// by at most 5u: 2u in its deviation, which counts twice, and u in the product. Rounding the
+// variance makes that 6u, which leaves 2u of its bound for the errors of order u². One of those is
+// the center's own error, which only adds its square. If the numbers are close together, their sum
+// is exact and that error is tiny, and if they aren't, their variance dwarfs it.
 fn sum_of_squared_deviations(numbers: [F64], center: Compensated) -> Sum {
   sum = lanes.sum_of(numbers, number => square(deviation(number, center)))
   if sum.is_finite() { return Sum { scaled: sum } }

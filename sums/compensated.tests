@@ -33,3 +33,12 @@ test "divided_by is off by at most 4u² of the quotient" (parts: [Moderate; 2], 
   error = exactly(dividend.divided_by(F64(count))).minus(quotient).abs()
   expect error.is_at_most(quotient.abs().times(Exact.of(4.001.ldexp(-106))).plus(Exact.of(5e-324)))
 }
+
+test "an overflow in just the error is noticed" {
+  sum = two_sum((-1.5).ldexp(971), F64.max_value())
+  expect sum.value.is_finite() and not sum.is_finite()
+}
+
+test "scaled_by scales the error too" {
+  expect two_sum(1e100, 1.0).scaled_by(4.0) == two_sum(4e100, 4.0)
+}
