@@ -1,0 +1,56 @@
+// Compares the package with the reference, bit for bit.
+
+import careful_sums
+import random
+import ./samples { Shape }
+
+fn bits_of(answer: F64?) -> u64? { answer.map(x => x.bits()) }
+
+fn expect_same_answers(numbers: [F64]) {
+  expected = answers(numbers)
+  total = some(careful_sums.total(numbers)) catch :overflow { none }
+  expect bits_of(total) == bits_of(expected.total)
+  expect careful_sums.mean(numbers).bits() == expected.mean.bits()
+  expect_same_summary(careful_sums.summarize(numbers), expected)
+}
+
+fn expect_same_summary(summary: careful_sums.Summary, expected: Answers) {
+  total = some(summary.total()) catch :overflow { none }
+  population = some(summary.population_variance()) catch :overflow { none }
+  sample = some(summary.sample_variance()) catch :overflow { none }
+  expect bits_of(total) == bits_of(expected.total)
+  expect summary.mean().bits() == expected.mean.bits()
+  expect bits_of(population) == bits_of(expected.population_variance)
+  expect bits_of(sample) == bits_of(expected.sample_variance)
+}
+
+test "any finite numbers get the reference's answers" (numbers: List<F64>, copies: u8) {
+  finite = [0.0, -0.0] + numbers.filter(number => number.is_finite())
+  count = finite.size * (1 + Int(copies) % 20)
+  expect_same_answers(List.filled_by(count, i => finite[i % finite.size]))
+}
+
+test "so does each shape, at each short length and around the ends of blocks" {
+  count = each(List.filled_by(70, i => i + 2) + [1023, 1024, 1025, 2047, 2048, 2049, 5000])
+  expect_same_answers(samples.make(each(Shape.all), count, count))
+}
+
+test "so do generated lists" (shape: Shape, seed: Int, rows: u8, more: u8) {
+  expect_same_answers(samples.make(shape, Int(rows) * 16 + Int(more) + 2, seed))
+  expect_same_answers(samples.make(shape, Int(more) % 48 + 2, seed))
+}
+
+test "so do lists that overflow on the way" (pairs: u8, seed: Int) {
+  expect_same_answers(samples.overflowing(Int(pairs) + 1, each(0.0, 1e290), seed))
+}
+
+test "so do prices, whose sums often fall halfway between two floats" (seed: Int) {
+  var rng = random.new(seed)
+  for count in 2..40 {
+    expect_same_answers(List.filled_by(count, _ => F64(rng.between(-2000, 10_000)) / 100.0))
+  }
+}
+
+test "so do copies of one number" {
+  expect_same_answers(List.filled(each(2, 8, 17, 100), each(0.0, -0.0, 0.1, -5e-324, 1e308)))
+}
