@@ -15,6 +15,9 @@ const lane_count = 16
 // Joining the lanes loses at most 45u²A, and each leftover number 2u²A. That's under 4nu²A in all.
 const rows_per_block = 64
 
+// A long list is added faster than it arrives from memory, so it's asked for 8 KB early.
+const prefetch_distance = 1024
+
 // Returns the sum of `term` of each number.
 pub simd fn sum_of(numbers: [F64], term: pure fn(F64) -> F64) -> Compensated {
   claim if numbers.is_empty() { result.value == 0.0 and result.error == 0.0 }
@@ -24,6 +27,9 @@ pub simd fn sum_of(numbers: [F64], term: pure fn(F64) -> F64) -> Compensated {
   while at + lane_count <= numbers.size {
     block_end = min(at + rows_per_block * lane_count, numbers.size)
     while at + lane_count <= block_end {
+      // A row fills two cache lines.
+      numbers.prefetch(at + prefetch_distance)
+      numbers.prefetch(at + prefetch_distance + lane_count / 2)
       for lane in 0..lane_count {
         step = two_sum(values[lane], term(numbers[at + lane]))
         values[lane] = step.value
