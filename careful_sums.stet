@@ -11,6 +11,7 @@ must not panic
 
 import ./sums/compensated { Compensated }
 import ./sums/lanes
+import ./sums/shortcut
 
 // Why there's no answer. If several numbers aren't finite, it's about the first of them.
 pub type Problem =
@@ -58,6 +59,7 @@ pub fn total(numbers: [F64]) -> F64 fails Problem {
   claim if succeeds { result.is_finite() }
   claim if numbers.is_empty() { succeeds and result == 0.0 }
 
+  if shortcut.total(numbers) is some(answer) { return unless_overflowed(answer) }
   sum_of_numbers(numbers).total()
 }
 
@@ -71,7 +73,7 @@ pub fn mean(numbers: [F64]) -> F64 fails Problem {
   claim if numbers.size > 0 and numbers.all(number => number.is_finite()) { succeeds }
   tested claim if succeeds { result.is_finite() }
 
-  sum_of_numbers(numbers).mean(numbers.size)
+  shortcut.mean(numbers) else sum_of_numbers(numbers).mean(numbers.size)
 }
 
 // Returns the sum of the squared deviations from the mean, divided by n. If the true variance is V,

@@ -54,3 +54,27 @@ test "so do prices, whose sums often fall halfway between two floats" (seed: Int
 test "so do copies of one number" {
   expect_same_answers(List.filled(each(2, 8, 17, 100), each(0.0, -0.0, 0.1, -5e-324, 1e308)))
 }
+
+test "so do sums so near a halfway point that the order of addition decides them" (seed: Int) {
+  var rng = random.new(seed)
+  for _ in 0..20 { expect_same_answers(near_halfway(edit rng)) }
+}
+
+// Returns 1 and half of its last place, among specks near u² and pairs that cancel. Half of the
+// counts are powers of two, so that the mean is near a halfway point too.
+fn near_halfway(edit rng: random.Rng) -> List<F64> {
+  count = if rng.chance(0.5) { 8 << rng.below(4) } else { rng.between(8, 70) }
+  speck_exponent = rng.between(-112, -90)
+  var numbers: List<F64> = [1.0, 1.0.ldexp(-53)]
+  while numbers.size < count {
+    if numbers.size + 2 <= count and rng.chance(0.3) {
+      paired = rng.float().ldexp(rng.between(-60, 3))
+      numbers.extend([paired, -paired])
+    } else {
+      numbers.push((rng.float() - 0.5).ldexp(speck_exponent))
+    }
+  }
+
+  rng.shuffle(edit numbers)
+  numbers
+}

@@ -1,0 +1,109 @@
+// A quicker way to the answers that lanes.stet leads to, for a list that's short.
+//
+// The full calculation joins its lanes and leftover numbers one after another, which is nearly all
+// of its time on a short list. Any other order changes the last bits of the sum's correction, but
+// those rarely matter once the answer is rounded. So this adds in the quickest order, and works out
+// how far the full calculation could be from that. If everything in that range rounds the same way,
+// that's the answer, to the last bit. Otherwise it returns none, and the caller does it in full.
+//
+// In the comments on error, u is 2^-53, n is how many terms a sum has, and A is the sum of their
+// magnitudes.
+
+import ./compensated { two_sum }
+import ./estimate { Estimate }
+
+const lane_count = 8
+
+// Beyond this, the full calculation is as quick. `doubt_of_sum` depends on this number.
+const max_size = 2048
+
+// Columns tend to follow each other in memory, so this usually fetches one that's soon wanted.
+const prefetch_distance = 1024
+
+pub simd fn total(numbers: [F64]) -> F64? {
+  if not lane_count <= numbers.size <= max_size { return none }
+  sum_estimate(tally_numbers(numbers), numbers.size).rounded()
+}
+
+pub simd fn mean(numbers: [F64]) -> F64? {
+  if not lane_count <= numbers.size <= max_size { return none }
+  sum_estimate(tally_numbers(numbers), numbers.size).divided_by(F64(numbers.size)).rounded()
+}
+
+inline fn tally_numbers(numbers: [F64]) -> Tally {
+  require numbers.size >= lane_count
+
+  tally(numbers, number => (number, number.abs()))
+}
+
+inline fn sum_estimate(numbers: Tally, count: Size) -> Estimate {
+  Estimate { value: numbers.value, error: numbers.error, doubt: doubt_of_sum(numbers.side, count) }
+}
+
+// Returns 64nu²A, which covers how far apart the two calculations can be. A tally is within 33nu²A
+// of the true sum, the full calculation is within 4nu²A, and the roundings in both of their
+// divisions and in Estimate come to less than 8nu²A.
+//
+// The tiny number that's added to A covers any underflow. Multiplying by n first makes the doubt
+// infinite wherever either calculation is near overflow.
+inline fn doubt_of_sum(magnitudes: F64, count: Size) -> F64 {
+  (magnitudes + underflow_margin) * F64(count) * doubt_per_term
+}
+
+const underflow_margin = 1.0.ldexp(-900)
+const doubt_per_term = 64.0.ldexp(-106)
+
+// The compensated sum of some terms, and an ordinary sum on the side that goes into its doubt.
+type Tally { value: F64, error: F64, side: F64 }
+
+type Lanes<n> { values: [F64; n], errors: [F64; n], sides: [F64; n] }
+
+// Adds up `terms` of each number: the first with compensation, and the second on the side.
+//
+// With r rows, the errors come to at most (r + 2)uA, and each goes through at most r + 5 rounded
+// additions. So the sum is off by (r + 2)(r + 5)u²A, which is under 33nu²A up to `max_size`.
+inline fn tally(numbers: [F64], terms: pure fn(F64) -> (F64, F64)) -> Tally {
+  require numbers.size >= lane_count
+
+  // The first row is the one that may be short, so that a whole row can be read and then masked.
+  var at: Size = (numbers.size - 1) % lane_count + 1
+  var values = [0.0; lane_count], errors = [0.0; lane_count], sides = [0.0; lane_count]
+  for lane in 0..lane_count {
+    (term, side) = terms(numbers[lane])
+    values[lane] = if lane < at { term } else { 0.0 }
+    sides[lane] = if lane < at { side } else { 0.0 }
+  }
+
+  while at + lane_count <= numbers.size {
+    numbers.prefetch(at + prefetch_distance)
+    for lane in 0..lane_count {
+      (term, side) = terms(numbers[at + lane])
+      step = two_sum(values[lane], term)
+      values[lane] = step.value
+      errors[lane] += step.error
+      sides[lane] += side
+    }
+
+    at += lane_count
+  }
+
+  four = halved<4>(values, errors, sides)
+  two = halved<2>(four.values, four.errors, four.sides)
+  one = halved<1>(two.values, two.errors, two.sides)
+  Tally { value: one.values[0], error: one.errors[0], side: one.sides[0] }
+}
+
+// Joins each of the first n lanes with one of the second n, and keeps the corrections of both.
+inline fn halved<n>(values: [F64], errors: [F64], sides: [F64]) -> Lanes<n> {
+  require values.size == 2 * n, errors.size == 2 * n, sides.size == 2 * n
+
+  var joined = Lanes<n> { values: [0.0; n], errors: [0.0; n], sides: [0.0; n] }
+  for lane in 0..n {
+    step = two_sum(values[lane], values[lane + n])
+    joined.values[lane] = step.value
+    joined.errors[lane] = (errors[lane] + errors[lane + n]) + step.error
+    joined.sides[lane] = sides[lane] + sides[lane + n]
+  }
+
+  joined
+}

@@ -1,0 +1,44 @@
+// tests/reference.tests checks the answers. These check the doubt that they rest on, and that the
+// shortcut is really taken.
+
+import ../tests/exact { Exact }
+import ../tests/samples { Shape }
+
+fn expect_tally_within_bound(numbers: [F64]) {
+  var sum = Exact.of(0.0), magnitudes = Exact.of(0.0)
+  for number in numbers {
+    sum = sum.plus(Exact.of(number))
+    magnitudes = magnitudes.plus(Exact.of(number.abs()))
+  }
+
+  estimate = sum_estimate(tally_numbers(numbers), numbers.size)
+  error = Exact.of(estimate.value).plus(Exact.of(estimate.error)).minus(sum).abs()
+  unit = magnitudes.times(Exact.of(F64(numbers.size).ldexp(-106)))
+  expect error.is_at_most(unit.times(Exact.of_int(33)))
+  expect unit.times(Exact.of_int(33 + 4 + 8)).is_at_most(Exact.of(estimate.doubt))
+}
+
+test "a tally is within its bound, and the doubt covers that" (shape: Shape, seed: Int, more: u8) {
+  expect_tally_within_bound(samples.make(shape, lane_count + Int(more), seed))
+}
+
+test "so is one where every number goes into a lane's correction" {
+  small = List.filled(max_size - lane_count, each(0.9, 0.7, 0.999).ldexp(-53))
+  expect_tally_within_bound(List.filled(lane_count, 1.0) + small)
+}
+
+test "nearly every wild list takes the shortcut" {
+  lists = List.filled_by(200, seed => samples.make(:wild, lane_count + seed % 42, seed))
+  expect lists.count(numbers => total(numbers) is none) <= 4
+  expect lists.count(numbers => mean(numbers) is none) <= 4
+}
+
+test "a total that's halfway between two floats is left to the full calculation" {
+  expect total([1.0, 1.0.ldexp(-53)] + List.filled(6, 0.0)) is none
+}
+
+test "so is a list with a number that's huge or isn't finite" {
+  var numbers = List.filled(11, 1.0)
+  numbers[each(0..11)] = each(F64.nan(), F64.infinity(), -F64.infinity(), F64.max_value())
+  expect total(numbers) is none and mean(numbers) is none
+}
