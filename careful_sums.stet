@@ -11,7 +11,7 @@ must not panic
 
 import ./sums/compensated { Compensated }
 import ./sums/lanes
-import ./sums/shortcut
+import ./sums/shortcut { Answers }
 
 // Why there's no answer. If several numbers aren't finite, it's about the first of them.
 pub type Problem =
@@ -59,8 +59,7 @@ pub fn total(numbers: [F64]) -> F64 fails Problem {
   claim if succeeds { result.is_finite() }
   claim if numbers.is_empty() { succeeds and result == 0.0 }
 
-  if shortcut.total(numbers) is some(answer) { return unless_overflowed(answer) }
-  sum_of_numbers(numbers).total()
+  unless_overflowed(shortcut.total(numbers) else sum_of_numbers(numbers).rounded())
 }
 
 // Returns the mean of the numbers, even if their total is too large for an F64. If the true mean is
@@ -103,7 +102,7 @@ pub fn sample_variance(numbers: [F64]) -> F64 fails Problem {
 
 // All the answers for one list. Each method returns or fails just as the function of that name
 // does, so a variance that overflows doesn't cost you the total or the mean.
-pub type Summary { pub readonly count: Size, sum: Sum, squared_deviations: Sum }
+pub type Summary { pub readonly count: Size, answers: Answers }
 
 // Does the work for all the answers, in two passes. It only fails for a NaN or an infinity.
 pub fn summarize(numbers: [F64]) -> Summary fails Problem {
@@ -112,29 +111,45 @@ pub fn summarize(numbers: [F64]) -> Summary fails Problem {
   claim if fails Problem(problem) { has_problem(numbers, problem) }
   claim if numbers.all(number => number.is_finite()) { succeeds }
 
-  sum = sum_of_numbers(numbers)
-  squared_deviations = if numbers.is_empty() {
-    Sum { scaled: Compensated.of(0.0) }
-  } else {
-    sum_of_squared_deviations(numbers, sum.divided_by(numbers.size))
-  }
-
-  Summary { count: numbers.size, sum, squared_deviations }
+  answers = shortcut.answers(numbers) else answers_in_full(numbers)
+  Summary { count: numbers.size, answers }
 }
 
-pub fn Summary.total(self) -> F64 fails Problem { @sum.total() }
+pub fn Summary.total(self) -> F64 fails Problem { unless_overflowed(@answers.total) }
 
-pub fn Summary.mean(self) -> F64 fails Problem { @sum.mean(@count) }
+pub fn Summary.mean(self) -> F64 fails Problem {
+  if @count == 0 { fail :empty }
+  @answers.mean
+}
 
 pub fn Summary.population_variance(self) -> F64 fails Problem {
   if @count == 0 { fail :empty }
-  unless_overflowed(@squared_deviations.divided_by(@count).value)
+  unless_overflowed(@answers.population_variance)
 }
 
 pub fn Summary.sample_variance(self) -> F64 fails Problem {
   if @count == 0 { fail :empty }
   if @count == 1 { fail :only_one }
-  unless_overflowed(@squared_deviations.divided_by(@count - 1).value)
+  unless_overflowed(@answers.sample_variance)
+}
+
+// The full calculation, which defines the answers. The shortcut has to agree with it.
+fn answers_in_full(numbers: [F64]) -> Answers fails Problem {
+  sum = sum_of_numbers(numbers)
+  if numbers.is_empty() { return Answers {} }
+
+  center = sum.divided_by(numbers.size)
+  squares = sum_of_squared_deviations(numbers, center)
+  Answers {
+    total: sum.rounded(),
+    mean: center.value,
+    population_variance: squares.divided_by(numbers.size).value,
+    sample_variance: if numbers.size > 1 {
+      squares.divided_by(numbers.size - 1).value
+    } else {
+      0.0
+    },
+  }
 }
 
 // A sum that overflows is done again with its terms scaled down by this. A list has at most 2^56
@@ -145,7 +160,7 @@ const shrink = 1.0.ldexp(-64)
 // Stands for `scaled * scale`, which may be too large for an F64.
 type Sum { scaled: Compensated, scale: F64 = 1.0 }
 
-fn Sum.total(self) -> F64 fails Problem { unless_overflowed(@scaled.value * @scale) }
+fn Sum.rounded(self) -> F64 { @scaled.value * @scale }
 
 // A mean lies among its numbers, so it can't overflow. Before it's rounded, it's off by an nth of
 // the sum's 4nu²A, and by at most 4u²A more from the division.
@@ -180,6 +195,8 @@ fn sum_of_numbers(numbers: [F64]) -> Sum fails Problem {
   Sum { scaled: lanes.sum_of(numbers, number => number * shrink), scale: 1.0 / shrink }
 }
 
+// The shortcut's `tally_squares` has to round each square just as this does.
+//
 // Nothing is subtracted from these squares, which is why a variance is never negative. Each is off
 // by at most 5u: 2u in its deviation, which counts twice, and u in the product. Rounding the
 // variance makes that 6u, which leaves 2u of its bound for the errors of order u². One of those is

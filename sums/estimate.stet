@@ -16,6 +16,12 @@ pub inline fn Estimate.rounded(self) -> F64? {
   if low == high { low } else { none }
 }
 
+// Returns the same range with `rounded` as its value, if there's one. This needs 3u|error| of room.
+pub inline fn Estimate.recentered(self) -> Estimate? {
+  value = try @rounded()
+  Estimate { value, error: (@value - value) + @error, doubt: @doubt }
+}
+
 // Divides by a whole number. This needs 3u|error| + 7u²|value| of room in the doubt, and a little
 // more if the quotient is tiny. The one division doesn't have to wait for the dividend.
 pub inline fn Estimate.divided_by(self, count: F64) -> Estimate {

@@ -17,6 +17,12 @@ test "it isn't rounded after an overflow" {
   expect Estimate { value: F64.infinity(), error: F64.nan(), doubt: 1.0 }.rounded() is none
 }
 
+test "recentering moves what it can of the error into the value" {
+  centered = Estimate { value: 1e16, error: 4.5, doubt: 0.25 }.recentered()
+  expect centered == Estimate { value: 1e16 + 4.0, error: 0.5, doubt: 0.25 }
+  expect Estimate { value: 1e16, error: 4.5, doubt: 0.75 }.recentered() is none
+}
+
 test "a quotient is rounded as a division is, though it comes from a reciprocal" {
   count = F64(each(1..100))
   value = each(1.0, 0.1, -49.0, 1e100)

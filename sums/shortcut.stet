@@ -20,6 +20,14 @@ const max_size = 2048
 // Columns tend to follow each other in memory, so this usually fetches one that's soon wanted.
 const prefetch_distance = 1024
 
+// An answer that overflowed isn't finite, and one that needs more numbers is 0.
+pub data Answers {
+  total: F64 = 0.0,
+  mean: F64 = 0.0,
+  population_variance: F64 = 0.0,
+  sample_variance: F64 = 0.0,
+}
+
 pub simd fn total(numbers: [F64]) -> F64? {
   if not lane_count <= numbers.size <= max_size { return none }
   sum_estimate(tally_numbers(numbers), numbers.size).rounded()
@@ -30,6 +38,22 @@ pub simd fn mean(numbers: [F64]) -> F64? {
   sum_estimate(tally_numbers(numbers), numbers.size).divided_by(F64(numbers.size)).rounded()
 }
 
+pub simd fn answers(numbers: [F64]) -> Answers? {
+  if not lane_count <= numbers.size <= max_size { return none }
+
+  count = numbers.size
+  sum = sum_estimate(tally_numbers(numbers), count)
+  center = try sum.divided_by(F64(count)).recentered()
+  rounded_sum = try sum.rounded()
+  squares = squares_estimate(tally_squares(numbers, center), center, count)
+  Answers {
+    total: rounded_sum,
+    mean: center.value,
+    population_variance: try squares.divided_by(F64(count)).rounded(),
+    sample_variance: try squares.divided_by(F64(count - 1)).rounded(),
+  }
+}
+
 inline fn tally_numbers(numbers: [F64]) -> Tally {
   require numbers.size >= lane_count
 
@@ -38,6 +62,30 @@ inline fn tally_numbers(numbers: [F64]) -> Tally {
 
 inline fn sum_estimate(numbers: Tally, count: Size) -> Estimate {
   Estimate { value: numbers.value, error: numbers.error, doubt: doubt_of_sum(numbers.side, count) }
+}
+
+// The full calculation rounds each deviation and each square, so this rounds them in the same way.
+// It has the same center value, but only a range for the center's correction. So it tries both ends
+// of that range, and adds up the gaps between their squares on the side. Nearly every gap is 0.
+inline fn tally_squares(numbers: [F64], center: Estimate) -> Tally {
+  require numbers.size >= lane_count
+
+  low = center.error - center.doubt
+  high = center.error + center.doubt
+  tally(numbers, number => {
+    from_low = (number - center.value) - low
+    from_high = (number - center.value) - high
+    (from_low * from_low, (from_low * from_low - from_high * from_high).abs())
+  })
+}
+
+// Rounding keeps numbers in order, so each of the full calculation's squares is between the two
+// that were tried. The exception is a deviation whose range includes 0, and its square is at most
+// about that of twice the center's doubt. Both amounts are doubled here, for their own roundings.
+inline fn squares_estimate(squares: Tally, center: Estimate, count: Size) -> Estimate {
+  around_zero = 4.0 * F64(count) * center.doubt * center.doubt
+  doubt = doubt_of_sum(squares.value, count) + 2.0 * (squares.side + around_zero)
+  Estimate { value: squares.value, error: squares.error, doubt }
 }
 
 // Returns 64nu²A, which covers how far apart the two calculations can be. A tally is within 33nu²A

@@ -1,6 +1,7 @@
 // tests/reference.tests checks the answers. These check the doubt that they rest on, and that the
 // shortcut is really taken.
 
+import random
 import ../tests/exact { Exact }
 import ../tests/samples { Shape }
 
@@ -31,6 +32,28 @@ test "nearly every wild list takes the shortcut" {
   lists = List.filled_by(200, seed => samples.make(:wild, lane_count + seed % 42, seed))
   expect lists.count(numbers => total(numbers) is none) <= 4
   expect lists.count(numbers => mean(numbers) is none) <= 4
+  expect lists.count(numbers => answers(numbers) is none) <= 8
+}
+
+test "the squares' doubt covers every correction that the center could have" (seed: Int, more: u8) {
+  // These numbers are within 2 of the center's value, and the doubt is far wider than a real one.
+  var rng = random.new(seed)
+  numbers = List.filled_by(lane_count + Int(more) % 16, _ => 1e16 + F64(2 * rng.between(-1, 1)))
+  center = Estimate { value: 1e16, error: each(0.0, 0.3), doubt: each(1e-16, 1e-9, 0.4) }
+  expect_squares_covered(each(numbers, List.filled(numbers.size, 1e16)), center)
+}
+
+fn expect_squares_covered(numbers: [F64], center: Estimate) {
+  estimate = squares_estimate(tally_squares(numbers, center), center, numbers.size)
+  for fraction in [-1.0, -0.75, 0.0, 0.5, 1.0] {
+    var error = Exact.of(estimate.value).plus(Exact.of(estimate.error))
+    for number in numbers {
+      deviation = (number - center.value) - (center.error + fraction * center.doubt)
+      error = error.minus(Exact.of(deviation * deviation))
+    }
+
+    expect error.abs().is_at_most(Exact.of(estimate.doubt))
+  }
 }
 
 test "a total that's halfway between two floats is left to the full calculation" {
@@ -40,5 +63,5 @@ test "a total that's halfway between two floats is left to the full calculation"
 test "so is a list with a number that's huge or isn't finite" {
   var numbers = List.filled(11, 1.0)
   numbers[each(0..11)] = each(F64.nan(), F64.infinity(), -F64.infinity(), F64.max_value())
-  expect total(numbers) is none and mean(numbers) is none
+  expect total(numbers) is none and mean(numbers) is none and answers(numbers) is none
 }

@@ -78,3 +78,13 @@ fn near_halfway(edit rng: random.Rng) -> List<F64> {
   rng.shuffle(edit numbers)
   numbers
 }
+
+test "so do numbers so close together that the mean's correction decides their variance" (
+  seed: Int,
+) {
+  var rng = random.new(seed)
+  for spread_exponent in -52..-20 {
+    count = rng.between(8, 40)
+    expect_same_answers(List.filled_by(count, _ => 0.7 + rng.float().ldexp(spread_exponent)))
+  }
+}
