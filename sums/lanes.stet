@@ -46,8 +46,12 @@ pub simd fn sum_of(numbers: [F64], term: pure fn(F64) -> F64) -> Compensated {
     }
   }
 
+  // Joining is slow, since each step waits for the last, so it's skipped if the lanes are empty.
   var sum = Compensated.of(0.0)
-  for lane in 0..lane_count { sum = sum.plus(two_sum(values[lane], errors[lane])) }
+  if numbers.size >= lane_count {
+    for lane in 0..lane_count { sum = sum.plus(two_sum(values[lane], errors[lane])) }
+  }
+
   for number in numbers[at..] { sum = sum.plus(Compensated.of(term(number))) }
   sum
 }
