@@ -133,6 +133,32 @@ pub fn Summary.sample_variance(self) -> F64 fails Problem {
   unless_overflowed(@answers.sample_variance)
 }
 
+// A shorter list takes about as long as waking the other cores does.
+const min_parallel_size = 300_000
+
+// Returns just what `total` does, but shares a long list among the processor's cores. It's a call
+// of its own because starting threads allocates memory, which `total` promises never to do.
+pub fn parallel_total(numbers: [F64]) -> F64 fails Problem {
+  claim terminates
+  claim if fails Problem(problem) { has_problem(numbers, problem) }
+  claim if succeeds { result.is_finite() }
+  claim if numbers.is_empty() { succeeds and result == 0.0 }
+
+  if numbers.size < min_parallel_size { return total(numbers) }
+  unless_overflowed(shortcut.parallel_total(numbers) else sum_of_numbers(numbers).rounded())
+}
+
+// Returns just what `summarize` does, on several cores, as `parallel_total` does for `total`.
+pub fn parallel_summarize(numbers: [F64]) -> Summary fails Problem {
+  claim terminates
+  claim if fails Problem(problem) { has_problem(numbers, problem) }
+  claim if numbers.all(number => number.is_finite()) { succeeds }
+
+  if numbers.size < min_parallel_size { return summarize(numbers) }
+  answers = shortcut.parallel_answers(numbers) else answers_in_full(numbers)
+  Summary { count: numbers.size, answers }
+}
+
 // The full calculation, which defines the answers. The shortcut has to agree with it.
 fn answers_in_full(numbers: [F64]) -> Answers fails Problem {
   sum = sum_of_numbers(numbers)

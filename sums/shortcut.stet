@@ -1,23 +1,25 @@
-// A quicker way to the answers that lanes.stet leads to, for a list that's short.
+// A quicker way to the answers that lanes.stet leads to, for a short list or on several cores.
 //
 // The full calculation joins its lanes and leftover numbers one after another, which is nearly all
-// of its time on a short list. Any other order changes the last bits of the sum's correction, but
-// those rarely matter once the answer is rounded. So this adds in the quickest order, and works out
-// how far the full calculation could be from that. If everything in that range rounds the same way,
-// that's the answer, to the last bit. Otherwise it returns none, and the caller does it in full.
+// of its time on a short list, and it can't be split among cores. Any other order changes the last
+// bits of the sum's correction, but those rarely matter once the answer is rounded. So this adds in
+// the quickest order, and works out how far the full calculation could be from that. If everything
+// in that range rounds the same way, that's the answer, to the last bit. Otherwise it returns none,
+// and the caller does it in full.
 //
 // In the comments on error, u is 2^-53, n is how many terms a sum has, and A is the sum of their
 // magnitudes.
 
+import parallel
 import ./compensated { two_sum }
 import ./estimate { Estimate }
 
 const lane_count = 8
 
-// Beyond this, the full calculation is as quick. `doubt_of_sum` depends on this number.
+// On one core, the full calculation is as quick beyond this. The bound on `tally` depends on it.
 const max_size = 2048
 
-// Columns tend to follow each other in memory, so this usually fetches one that's soon wanted.
+// This reaches past the end of a list, where the next column or part usually is.
 const prefetch_distance = 1024
 
 // An answer that overflowed isn't finite, and one that needs more numbers is 0.
@@ -40,12 +42,34 @@ pub simd fn mean(numbers: [F64]) -> F64? {
 
 pub simd fn answers(numbers: [F64]) -> Answers? {
   if not lane_count <= numbers.size <= max_size { return none }
+  answers_from(numbers.size, tally_numbers(numbers), center => tally_squares(numbers, center))
+}
 
-  count = numbers.size
-  sum = sum_estimate(tally_numbers(numbers), count)
+pub fn parallel_total(numbers: [F64]) -> F64? {
+  require numbers.size >= lane_count
+
+  sum_estimate(tally_in_parts(numbers, part => tally_numbers(part)), numbers.size).rounded()
+}
+
+pub fn parallel_answers(numbers: [F64]) -> Answers? {
+  require numbers.size >= lane_count
+
+  answers_from(
+    numbers.size,
+    tally_in_parts(numbers, part => tally_numbers(part)),
+    center => tally_in_parts(numbers, part => tally_squares(part, center)),
+  )
+}
+
+inline fn answers_from(
+  count: Size,
+  numbers: Tally,
+  squares_around: fn(Estimate) -> Tally,
+) -> Answers? {
+  sum = sum_estimate(numbers, count)
   center = try sum.divided_by(F64(count)).recentered()
   rounded_sum = try sum.rounded()
-  squares = squares_estimate(tally_squares(numbers, center), center, count)
+  squares = squares_estimate(squares_around(center), center, count)
   Answers {
     total: rounded_sum,
     mean: center.value,
@@ -103,6 +127,37 @@ const doubt_per_term = 64.0.ldexp(-106)
 
 // The compensated sum of some terms, and an ordinary sum on the side that goes into its doubt.
 type Tally { value: F64, error: F64, side: F64 }
+
+fn Tally.plus(self, other: Tally) -> Tally {
+  sum = two_sum(@value, @error).plus(two_sum(other.value, other.error))
+  Tally { value: sum.value, error: sum.error, side: @side + other.side }
+}
+
+// The last part takes any numbers that are too few for a row, so the others leave room for those.
+const part_size = max_size - lane_count
+
+// The parts are shared out in this many batches, so that a busy core doesn't hold up the rest.
+const batch_count = 256
+
+// Tallies the parts of a list on several cores. Each join loses at most 3u²A, and there's only one
+// for each part, so this is well within the bound on `tally`.
+fn tally_in_parts(numbers: [F64], tally_of: pure fn([F64]) -> Tally) -> Tally {
+  require numbers.size >= lane_count
+
+  last_part = (numbers.size - lane_count) / part_size
+  parallel.fold(
+    last_part + 1,
+    batch_count,
+    Tally { value: 0.0, error: 0.0, side: 0.0 },
+    (edit sum, part) => {
+      end = if part == last_part { numbers.size } else { (part + 1) * part_size }
+      sum = sum.plus(with_vectors(numbers[part * part_size..end], tally_of))
+    },
+    (edit sum, take later) => { sum = sum.plus(later) },
+  )
+}
+
+simd fn with_vectors(part: [F64], tally_of: pure fn([F64]) -> Tally) -> Tally { tally_of(part) }
 
 type Lanes<n> { values: [F64; n], errors: [F64; n], sides: [F64; n] }
 

@@ -5,14 +5,14 @@ import random
 import ../tests/exact { Exact }
 import ../tests/samples { Shape }
 
-fn expect_tally_within_bound(numbers: [F64]) {
+fn expect_tally_within_bound(numbers: [F64], tallied: Tally) {
   var sum = Exact.of(0.0), magnitudes = Exact.of(0.0)
   for number in numbers {
     sum = sum.plus(Exact.of(number))
     magnitudes = magnitudes.plus(Exact.of(number.abs()))
   }
 
-  estimate = sum_estimate(tally_numbers(numbers), numbers.size)
+  estimate = sum_estimate(tallied, numbers.size)
   error = Exact.of(estimate.value).plus(Exact.of(estimate.error)).minus(sum).abs()
   unit = magnitudes.times(Exact.of(F64(numbers.size).ldexp(-106)))
   expect error.is_at_most(unit.times(Exact.of_int(33)))
@@ -20,12 +20,25 @@ fn expect_tally_within_bound(numbers: [F64]) {
 }
 
 test "a tally is within its bound, and the doubt covers that" (shape: Shape, seed: Int, more: u8) {
-  expect_tally_within_bound(samples.make(shape, lane_count + Int(more), seed))
+  numbers = samples.make(shape, lane_count + Int(more), seed)
+  expect_tally_within_bound(numbers, tally_numbers(numbers))
 }
 
 test "so is one where every number goes into a lane's correction" {
   small = List.filled(max_size - lane_count, each(0.9, 0.7, 0.999).ldexp(-53))
-  expect_tally_within_bound(List.filled(lane_count, 1.0) + small)
+  numbers = List.filled(lane_count, 1.0) + small
+  expect_tally_within_bound(numbers, tally_numbers(numbers))
+}
+
+test "so is one that's done in parts, whatever is left for the last" {
+  count = each(part_size, 2 * part_size) + each(-1, 0, 1, lane_count - 1, lane_count)
+  numbers = samples.make(each(Shape.positive, :canceling), count, count)
+  expect_tally_within_bound(numbers, tally_in_parts(numbers, part => tally_numbers(part)))
+}
+
+test "a long list takes the shortcut in parts" {
+  numbers = samples.make(each(Shape.wild, :positive), 10_000, 1)
+  expect parallel_total(numbers) is not none and parallel_answers(numbers) is not none
 }
 
 test "nearly every wild list takes the shortcut" {

@@ -2,9 +2,10 @@
 //
 // Each list is a shuffle of many copies of a short one, so its true answers are quick to work out.
 
-import careful_sums
+import careful_sums { Summary }
 import random
 import ../tests/plain
+import ../tests/reference
 import ../tests/samples { Shape }
 import ../tests/truth { Truth }
 
@@ -25,6 +26,28 @@ fn shuffled_copies(numbers: [F64]) -> List<F64> {
   all
 }
 
+// Only a built program has real threads and vectors, so the reference is compared here too.
+fn check_same_bits(numbers: [F64], summary: Summary) {
+  expected = reference.answers(numbers)
+  check("reference", answers_of(summary) == expected)
+  check("parallel summary", answers_of(careful_sums.parallel_summarize(numbers)) == expected)
+  check("parallel total", careful_sums.parallel_total(numbers) == expected.total)
+
+  for count in 2..2100 {
+    column = numbers[count * 1000..][..count]
+    check("short summary", answers_of(careful_sums.summarize(column)) == reference.answers(column))
+  }
+}
+
+fn answers_of(summary: Summary) -> reference.Answers {
+  reference.Answers {
+    total: some(summary.total()) catch :overflow { none },
+    mean: summary.mean(),
+    population_variance: some(summary.population_variance()) catch :overflow { none },
+    sample_variance: some(summary.sample_variance()) catch :overflow { none },
+  }
+}
+
 fn check_summary(name: Str, short_list: [F64], variance_overflows: Bool = false) {
   truth = Truth.of(short_list).repeated(copies)
   numbers = shuffled_copies(short_list)
@@ -35,6 +58,7 @@ fn check_summary(name: Str, short_list: [F64], variance_overflows: Bool = false)
   Console.print("{name}: {summary.count.with_commas()} numbers in {elapsed}")
 
   check("time", elapsed <= time_limit)
+  check_same_bits(numbers, summary)
   check("total", truth.allows_total(summary.total()))
   check("mean", truth.allows_mean(summary.mean()))
   if variance_overflows {

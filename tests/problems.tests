@@ -34,6 +34,18 @@ test "the first bad number is the one that's reported" {
   expect sample_variance([F64.nan()]) fails :not_a_number(0)
 }
 
+test "the parallel calls report the same problems" {
+  var numbers = List.filled(300_003, 1.0)
+  index = each(0, 150_000, 300_001)
+  numbers[300_002] = infinity
+  expect careful_sums.parallel_total(numbers) fails :infinite(300_002)
+
+  numbers[index] = F64.nan()
+  expect careful_sums.parallel_total(numbers) fails :not_a_number(index)
+  expect careful_sums.parallel_summarize(numbers) fails :not_a_number(index)
+  expect careful_sums.parallel_total(List.filled(300_003, largest)) fails :overflow
+}
+
 test "a total that's too large is an overflow" {
   expect total(List.filled(each(2, 16, 32, 2000), each(largest, -largest))) fails :overflow
 }

@@ -9,9 +9,12 @@ fn bits_of(answer: F64?) -> u64? { answer.map(x => x.bits()) }
 fn expect_same_answers(numbers: [F64]) {
   expected = answers(numbers)
   total = some(careful_sums.total(numbers)) catch :overflow { none }
+  parallel_total = some(careful_sums.parallel_total(numbers)) catch :overflow { none }
   expect bits_of(total) == bits_of(expected.total)
+  expect bits_of(parallel_total) == bits_of(expected.total)
   expect careful_sums.mean(numbers).bits() == expected.mean.bits()
   expect_same_summary(careful_sums.summarize(numbers), expected)
+  expect_same_summary(careful_sums.parallel_summarize(numbers), expected)
 }
 
 fn expect_same_summary(summary: careful_sums.Summary, expected: Answers) {
@@ -33,6 +36,11 @@ test "any finite numbers get the reference's answers" (numbers: List<F64>, copie
 test "so does each shape, at each short length and around the ends of blocks" {
   count = each(List.filled_by(70, i => i + 2) + [1023, 1024, 1025, 2047, 2048, 2049, 5000])
   expect_same_answers(samples.make(each(Shape.all), count, count))
+}
+
+test "so does each shape, in a list that's long enough to share among cores" {
+  set_time_limit(120s)
+  expect_same_answers(samples.make(each(Shape.all), 300_003, 1))
 }
 
 test "so do generated lists" (shape: Shape, seed: Int, rows: u8, more: u8) {
