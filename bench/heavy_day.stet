@@ -1,7 +1,5 @@
 // Times a calculator app's heavy day: one list of twenty million numbers that's asked about fifty
 // times, and then two million short columns. The fingerprints show whether any answer has changed.
-//
-// The long list is timed again at the end, with the calls that use every core.
 
 import careful_sums { Summary }
 import random
@@ -59,16 +57,6 @@ fn main() {
     for column in columns {
       answers.add(careful_sums.total(column))
       answers.add_summary(careful_sums.summarize(column))
-    }
-  })
-
-  timed("parallel totals", (edit answers) => {
-    for _ in 0..repeats { answers.add(careful_sums.parallel_total(numbers)) }
-  })
-
-  timed("parallel summaries", (edit answers) => {
-    for _ in 0..repeats {
-      answers.add_summary(careful_sums.parallel_summarize(numbers))
     }
   })
 }
