@@ -6,6 +6,11 @@
   infinity or a NaN. So the total of 1 and infinity is refused, where IEEE arithmetic gives infinity.
   The one exception is the total of no numbers, which is 0.
 - SPEC.md doesn't say whether "variance" divides by n or by n - 1. Both are offered, each by name.
+- SPEC.md doesn't say whether a call may use threads. `total` and `summarize` don't, since callers may
+  rely on their never allocating. On four cores, the `parallel_` calls are four times as fast on a
+  long list, and could take their place if that promise isn't wanted.
+- SPEC.md lets the order of addition change an answer within its bound, but the tuning ticket says to
+  keep every answer. That's taken to mean every bit, which is why the shortcut checks its rounding.
 
 ## Rules that must always hold
 1. My total is within the documented bound of the true sum, however much the numbers cancel and
@@ -19,5 +24,6 @@
 7. Twenty million numbers are summarized in a few seconds at most.
 
 ## Other rules
+- The same list gives the same bits on any processor and any number of cores.
 - The mean of copies of a number is exactly that number.
 - A total or a variance of zero is never negative zero. A negative mean that rounds to zero may be.
