@@ -8,12 +8,26 @@ const lane_count = 16
 
 // A lane adds up its errors with ordinary, rounded additions. Left alone, that sum could grow with
 // n, and what it loses with n². So after each block it's moved into the lane's value.
-//
-// The error bound in README.md depends on this number. Let u be 2^-53, and A the sum of all the
-// magnitudes. In row k of a block the lanes' errors come to at most (k + 1)uA, so rounding them
-// loses at most (k + 1)u²A. Over 64 rows that averages 33.5u²A for a row, or 2.1u²A for a number.
-// Joining the lanes loses at most 45u²A, and each leftover number 2u²A. That's under 4nu²A in all.
 const rows_per_block = 64
+
+// A sum of n terms is off by at most this many times nu²A, where u is 2^-53 and A is the sum of the
+// terms' magnitudes. README.md promises it, and the shortcut's doubt relies on it.
+pub const loss_per_term = 4
+
+claim every count: Size { worst_loss(count) <= loss_per_term * count }
+
+// The most that `sum_of` can be off by, in units of u²A. This formula was derived by hand.
+//
+// In row k of a block the lanes' errors come to at most (k + 1)uA, so rounding them loses at most
+// (k + 1)u²A. Each join of two lanes loses at most 3u²A, and each leftover number 2u²A.
+spec fn worst_loss(count: Size) -> Int {
+  rows = count / lane_count
+  in_blocks = rows / rows_per_block * block_loss(rows_per_block) + block_loss(rows % rows_per_block)
+  in_joins = if rows > 0 { 3 * (lane_count - 1) } else { 0 }
+  in_blocks + in_joins + 2 * (count % lane_count)
+}
+
+spec fn block_loss(rows: Int) -> Int { rows * (rows + 3) / 2 }
 
 // A long list is added faster than it arrives from memory, so it's asked for 8 KB early.
 const prefetch_distance = 1024

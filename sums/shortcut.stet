@@ -13,11 +13,15 @@
 import parallel
 import ./compensated { two_sum }
 import ./estimate { Estimate }
+import ./lanes
 
 const lane_count = 8
 
-// On one core, the full calculation is as quick beyond this. The bound on `tally` depends on it.
+// On one core, the full calculation is as quick beyond this. It's also the most that may be tallied
+// at once, since a tally's loss grows with the square of its size, and its budget doesn't.
 const max_size = 2048
+
+claim every count in lane_count..=max_size { worst_loss(count) <= tally_budget * count }
 
 // This reaches past the end of a list, where the next column or part usually is.
 const prefetch_distance = 1024
@@ -112,9 +116,7 @@ inline fn squares_estimate(squares: Tally, center: Estimate, count: Size) -> Est
   Estimate { value: squares.value, error: squares.error, doubt }
 }
 
-// Returns 64nu²A, which covers how far apart the two calculations can be. A tally is within 33nu²A
-// of the true sum, the full calculation is within 4nu²A, and the roundings in both of their
-// divisions and in Estimate come to less than 8nu²A.
+// Returns 64nu²A, which covers how far apart the two calculations can be.
 //
 // The tiny number that's added to A covers any underflow. Multiplying by n first makes the doubt
 // infinite wherever either calculation is near overflow.
@@ -123,7 +125,24 @@ inline fn doubt_of_sum(magnitudes: F64, count: Size) -> F64 {
 }
 
 const underflow_margin = 1.0.ldexp(-900)
-const doubt_per_term = 64.0.ldexp(-106)
+const doubt_per_term = F64(doubt_budget).ldexp(-106)
+
+// These are in units of nu²A. The doubt has to cover how far a tally is from the true sum, how far
+// the full calculation is, and the roundings in both of their divisions and in Estimate.
+const doubt_budget = 64
+const tally_budget = 33
+const rounding_budget = 8
+
+claim tally_budget + lanes.loss_per_term + rounding_budget <= doubt_budget
+
+// The most that `tally` can be off by, in units of u²A. This formula was derived by hand.
+//
+// With r rows, the errors come to at most (r + 2)uA, and each goes through at most r + 5 rounded
+// additions.
+spec fn worst_loss(count: Int) -> Int {
+  rows = (count + lane_count - 1) / lane_count
+  (rows + 2) * (rows + 5)
+}
 
 // The compensated sum of some terms, and an ordinary sum on the side that goes into its doubt.
 type Tally { value: F64, error: F64, side: F64 }
@@ -162,11 +181,9 @@ simd fn with_vectors(part: [F64], tally_of: pure fn([F64]) -> Tally) -> Tally { 
 type Lanes<n> { values: [F64; n], errors: [F64; n], sides: [F64; n] }
 
 // Adds up `terms` of each number: the first with compensation, and the second on the side.
-//
-// With r rows, the errors come to at most (r + 2)uA, and each goes through at most r + 5 rounded
-// additions. So the sum is off by (r + 2)(r + 5)u²A, which is under 33nu²A up to `max_size`.
 inline fn tally(numbers: [F64], terms: pure fn(F64) -> (F64, F64)) -> Tally {
   require numbers.size >= lane_count
+  proved require numbers.size <= max_size
 
   // The first row is the one that may be short, so that a whole row can be read and then masked.
   var at: Size = (numbers.size - 1) % lane_count + 1

@@ -30,6 +30,25 @@ test "so is one where every number goes into a lane's correction" {
   expect_tally_within_bound(numbers, tally_numbers(numbers))
 }
 
+test "so is one where a lane's correction is rounded the same way in every row" {
+  // This is about the worst case. It loses 10nu²A at 2,048 numbers, and over 33nu²A at 8,192.
+  numbers = always_rounding_up(max_size / lane_count)
+  expect_tally_within_bound(numbers, tally_numbers(numbers))
+}
+
+// The first lane gets a 1, and then numbers that are just too small to change it. Each is short of
+// u by nearly half of the last place that the correction has by then. The other lanes get zeros.
+fn always_rounding_up(rows: Size) -> List<F64> {
+  var numbers = List.filled(rows * lane_count, 0.0)
+  numbers[0] = 1.0
+  for row in 1..rows {
+    (_, exponent) = (F64(row) - 0.5).frexp()
+    numbers[row * lane_count] = (1.0 - 0.99.ldexp(exponent - 54)).ldexp(-53)
+  }
+
+  numbers
+}
+
 test "so is one that's done in parts, whatever is left for the last" {
   count = each(part_size, 2 * part_size) + each(-1, 0, 1, lane_count - 1, lane_count)
   numbers = samples.make(each(Shape.positive, :canceling), count, count)
