@@ -103,6 +103,7 @@ pub fn sample_variance(numbers: [F64]) -> F64 fails Problem {
 // All the answers for one list. Each method returns or fails just as the function of that name
 // does, so a variance that overflows doesn't cost you the total or the mean.
 pub type Summary { pub readonly count: Size, answers: Answers }
+  claim if @count == 0 { @answers.total == 0.0 }
 
 // Does the work for all the answers, in two passes. It only fails for a NaN or an infinity.
 pub fn summarize(numbers: [F64]) -> Summary fails Problem {
@@ -110,24 +111,60 @@ pub fn summarize(numbers: [F64]) -> Summary fails Problem {
   claim never allocates
   claim if fails Problem(problem) { has_problem(numbers, problem) }
   claim if numbers.all(number => number.is_finite()) { succeeds }
+  claim if succeeds { result.count == numbers.size }
 
   answers = shortcut.answers(numbers) else answers_in_full(numbers)
   Summary { count: numbers.size, answers }
 }
 
-pub fn Summary.total(self) -> F64 fails Problem { unless_overflowed(@answers.total) }
+pub fn Summary.total(self) -> F64 fails Problem {
+  claim terminates
+  claim never allocates
+  claim if @count == 0 { succeeds and result == 0.0 }
+  claim if @answers.total.is_finite() { succeeds } else { fails :overflow }
+  claim if succeeds { result.is_finite() and identical(result, @answers.total) }
+
+  unless_overflowed(@answers.total)
+}
 
 pub fn Summary.mean(self) -> F64 fails Problem {
+  claim terminates
+  claim never allocates
+  claim if @count == 0 { fails :empty } else { succeeds and identical(result, @answers.mean) }
+
   if @count == 0 { fail :empty }
   @answers.mean
 }
 
 pub fn Summary.population_variance(self) -> F64 fails Problem {
+  spec variance = @answers.population_variance
+
+  claim terminates
+  claim never allocates
+  claim if @count == 0 { fails :empty }
+  claim if @count > 0 {
+    if variance.is_finite() { succeeds } else { fails :overflow }
+  }
+
+  claim if succeeds { result.is_finite() and identical(result, variance) }
+
   if @count == 0 { fail :empty }
   unless_overflowed(@answers.population_variance)
 }
 
 pub fn Summary.sample_variance(self) -> F64 fails Problem {
+  spec variance = @answers.sample_variance
+
+  claim terminates
+  claim never allocates
+  claim if @count == 0 { fails :empty }
+  claim if @count == 1 { fails :only_one }
+  claim if @count > 1 {
+    if variance.is_finite() { succeeds } else { fails :overflow }
+  }
+
+  claim if succeeds { result.is_finite() and identical(result, variance) }
+
   if @count == 0 { fail :empty }
   if @count == 1 { fail :only_one }
   unless_overflowed(@answers.sample_variance)
@@ -153,6 +190,7 @@ pub fn parallel_summarize(numbers: [F64]) -> Summary fails Problem {
   claim terminates
   claim if fails Problem(problem) { has_problem(numbers, problem) }
   claim if numbers.all(number => number.is_finite()) { succeeds }
+  claim if succeeds { result.count == numbers.size }
 
   if numbers.size < min_parallel_size { return summarize(numbers) }
   answers = shortcut.parallel_answers(numbers) else answers_in_full(numbers)

@@ -13,8 +13,10 @@ fn expect_same_answers(numbers: [F64]) {
   expect bits_of(total) == bits_of(expected.total)
   expect bits_of(parallel_total) == bits_of(expected.total)
   expect careful_sums.mean(numbers).bits() == expected.mean.bits()
-  expect_same_summary(careful_sums.summarize(numbers), expected)
-  expect_same_summary(careful_sums.parallel_summarize(numbers), expected)
+  for summary in [careful_sums.summarize(numbers), careful_sums.parallel_summarize(numbers)] {
+    expect summary.count == numbers.size
+    expect_same_summary(summary, expected)
+  }
 }
 
 fn expect_same_summary(summary: careful_sums.Summary, expected: Answers) {

@@ -81,6 +81,12 @@ test "a summary keeps the answers that exist" {
   nothing = summarize([])
   expect nothing.count == 0 and nothing.total() == 0.0
   expect nothing.mean() fails :empty
+  expect nothing.population_variance() fails :empty
+  expect nothing.sample_variance() fails :empty
+
+  single = summarize([7.0])
+  expect single.total() == 7.0 and single.mean() == 7.0 and single.population_variance() == 0.0
+  expect single.sample_variance() fails :only_one
 
   spread = summarize([1e300, 3.0, -1e300])
   expect spread.total() == 3.0 and spread.mean() == 1.0
