@@ -246,7 +246,7 @@ fn unless_overflowed(answer: F64) -> F64 fails Problem {
 }
 
 fn sum_of_numbers(numbers: [F64]) -> Sum fails Problem {
-  tested claim succeeds == numbers.all(number => number.is_finite())
+  claim succeeds == numbers.all(number => number.is_finite())
 
   // An infinity or a NaN spoils any sum that it gets into, so the usual case needs no other check.
   sum = lanes.sum_of(numbers, number => number)

@@ -11,6 +11,10 @@ pub fn Compensated.of(x: F64) -> Compensated { Compensated { value: x, error: 0.
 // Next to the largest F64, `two_sum` can overflow in just its error, so this looks at both parts.
 pub fn Compensated.is_finite(self) -> Bool { @value.is_finite() and @error.is_finite() }
 
+pub spec fn are_finite(numbers: [F64]) -> Bool {
+  every number in numbers { number.is_finite() }
+}
+
 // Returns a + b exactly, unless it overflows. This is Knuth's TwoSum. Unlike Kahan's step, it works
 // whichever number is larger, and unlike Neumaier's, it has no comparison to slow vector code down.
 pub inline fn two_sum(a: F64, b: F64) -> Compensated {

@@ -1,6 +1,6 @@
 // The hot loop: several compensated sums that run side by side, one in each lane of a vector.
 
-import ./compensated { Compensated, two_sum }
+import ./compensated { Compensated, are_finite, two_sum }
 
 // With AVX2 this is four vectors of values and four of errors, which keeps the adders busy and
 // still fits in the registers. It's the same on every processor, so that the answers are too.
@@ -36,15 +36,32 @@ const prefetch_distance = 1024
 pub simd fn sum_of(numbers: [F64], term: pure fn(F64) -> F64) -> Compensated {
   claim if numbers.is_empty() { result.value == 0.0 and result.error == 0.0 }
 
+  // A term that isn't finite spoils its lane for good, and that lane spoils the sum.
+  claim if result.value.is_finite() {
+    every number in numbers { term(number).is_finite() }
+  }
+
   var values = [0.0; lane_count], errors = [0.0; lane_count]
   var at: Size = 0
   while at + lane_count <= numbers.size {
+    invariant if are_finite(values) {
+      every i in 0..at { term(numbers[i]).is_finite() }
+    }
+
     block_end = min(at + rows_per_block * lane_count, numbers.size)
     while at + lane_count <= block_end {
+      invariant if are_finite(values) {
+        every i in 0..at { term(numbers[i]).is_finite() }
+      }
+
       // A row fills two cache lines.
       numbers.prefetch(at + prefetch_distance)
       numbers.prefetch(at + prefetch_distance + lane_count / 2)
       for lane in 0..lane_count {
+        invariant if are_finite(values) {
+          every i in 0..at + lane { term(numbers[i]).is_finite() }
+        }
+
         step = two_sum(values[lane], term(numbers[at + lane]))
         values[lane] = step.value
         errors[lane] += step.error
@@ -54,6 +71,10 @@ pub simd fn sum_of(numbers: [F64], term: pure fn(F64) -> F64) -> Compensated {
     }
 
     for lane in 0..lane_count {
+      invariant if are_finite(values) {
+        every i in 0..at { term(numbers[i]).is_finite() }
+      }
+
       folded = two_sum(values[lane], errors[lane])
       values[lane] = folded.value
       errors[lane] = folded.error
@@ -63,9 +84,22 @@ pub simd fn sum_of(numbers: [F64], term: pure fn(F64) -> F64) -> Compensated {
   // Joining is slow, since each step waits for the last, so it's skipped if the lanes are empty.
   var sum = Compensated.of(0.0)
   if numbers.size >= lane_count {
-    for lane in 0..lane_count { sum = sum.plus(two_sum(values[lane], errors[lane])) }
+    for lane in 0..lane_count {
+      invariant if sum.value.is_finite() {
+        every i in 0..lane { values[i].is_finite() }
+      }
+
+      sum = sum.plus(two_sum(values[lane], errors[lane]))
+    }
   }
 
-  for number in numbers[at..] { sum = sum.plus(Compensated.of(term(number))) }
+  for index in at..numbers.size {
+    invariant if sum.value.is_finite() {
+      every i in 0..index { term(numbers[i]).is_finite() }
+    }
+
+    sum = sum.plus(Compensated.of(term(numbers[index])))
+  }
+
   sum
 }
