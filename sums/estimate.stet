@@ -8,12 +8,14 @@
 // The methods' own roundings aren't added to the doubt, so whoever sets it leaves room for them.
 pub data Estimate { value: F64, error: F64, doubt: F64 }
 
-// Returns the F64 that everything in the range rounds to. It's none if they don't all agree, which
-// includes a doubt that's infinite and any NaN. This needs u|error| of room in the doubt.
+// Returns the F64 that everything in the range rounds to. It's none if they don't all agree on a
+// finite one. This needs u|error| of room in the doubt.
 pub inline fn Estimate.rounded(self) -> F64? {
+  claim if result is some(answer) { answer.is_finite() and @value.is_finite() }
+
   low = @value + (@error - @doubt)
   high = @value + (@error + @doubt)
-  if low == high { low } else { none }
+  if low == high and low.is_finite() { low } else { none }
 }
 
 // Returns the same range with `rounded` as its value, if there's one. This needs 3u|error| of room.

@@ -15,6 +15,7 @@ test "it isn't rounded if its range has one" {
 test "it isn't rounded after an overflow" {
   expect Estimate { value: 1.0, error: 0.0, doubt: F64.infinity() }.rounded() is none
   expect Estimate { value: F64.infinity(), error: F64.nan(), doubt: 1.0 }.rounded() is none
+  expect Estimate { value: F64.max_value(), error: 1e300, doubt: 1.0 }.rounded() is none
 }
 
 test "recentering moves what it can of the error into the value" {

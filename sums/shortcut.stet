@@ -11,7 +11,7 @@
 // magnitudes.
 
 import parallel
-import ./compensated { two_sum }
+import ./compensated { are_finite, two_sum }
 import ./estimate { Estimate }
 import ./lanes
 
@@ -35,28 +35,36 @@ pub data Answers {
 }
 
 pub simd fn total(numbers: [F64]) -> F64? {
+  claim if result is not none { are_finite(numbers) }
+
   if not lane_count <= numbers.size <= max_size { return none }
   sum_estimate(tally_numbers(numbers), numbers.size).rounded()
 }
 
 pub simd fn mean(numbers: [F64]) -> F64? {
+  claim if result is some(answer) { are_finite(numbers) and answer.is_finite() }
+
   if not lane_count <= numbers.size <= max_size { return none }
   sum_estimate(tally_numbers(numbers), numbers.size).divided_by(F64(numbers.size)).rounded()
 }
 
 pub simd fn answers(numbers: [F64]) -> Answers? {
+  claim if result is some(found) { are_finite(numbers) and found.mean.is_finite() }
+
   if not lane_count <= numbers.size <= max_size { return none }
   answers_from(numbers.size, tally_numbers(numbers), center => tally_squares(numbers, center))
 }
 
 pub fn parallel_total(numbers: [F64]) -> F64? {
   require numbers.size >= lane_count
+  claim if result is not none { are_finite(numbers) }
 
   sum_estimate(tally_in_parts(numbers, part => tally_numbers(part)), numbers.size).rounded()
 }
 
 pub fn parallel_answers(numbers: [F64]) -> Answers? {
   require numbers.size >= lane_count
+  claim if result is some(found) { are_finite(numbers) and found.mean.is_finite() }
 
   answers_from(
     numbers.size,
@@ -84,6 +92,8 @@ inline fn answers_from(
 
 inline fn tally_numbers(numbers: [F64]) -> Tally {
   require numbers.size >= lane_count
+  proved require numbers.size <= max_size
+  claim if result.value.is_finite() { are_finite(numbers) }
 
   tally(numbers, number => (number, number.abs()))
 }
@@ -145,36 +155,64 @@ spec fn worst_loss(count: Int) -> Int {
 }
 
 // The compensated sum of some terms, and an ordinary sum on the side that goes into its doubt.
-type Tally { value: F64, error: F64, side: F64 }
+type Tally { value: F64 = 0.0, error: F64 = 0.0, side: F64 = 0.0 }
 
 fn Tally.plus(self, other: Tally) -> Tally {
   sum = two_sum(@value, @error).plus(two_sum(other.value, other.error))
   Tally { value: sum.value, error: sum.error, side: @side + other.side }
 }
 
-// The last part takes any numbers that are too few for a row, so the others leave room for those.
+// This leaves room for the leftover numbers that the last part gets.
 const part_size = max_size - lane_count
 
-// The parts are shared out in this many batches, so that a busy core doesn't hold up the rest.
-const batch_count = 256
+// A core takes this many numbers at a time, so that a busy core doesn't hold up the rest.
+const batch_size = 8 * part_size
 
 // Tallies the parts of a list on several cores. Each join loses at most 3u²A, and there's only one
-// for each part, so this is well within the bound on `tally`.
+// for each part and each batch, so this is well within `tally_budget`.
 fn tally_in_parts(numbers: [F64], tally_of: pure fn([F64]) -> Tally) -> Tally {
   require numbers.size >= lane_count
+  claim if result.value.is_finite() { are_finite(numbers) }
 
-  last_part = (numbers.size - lane_count) / part_size
-  parallel.fold(
-    last_part + 1,
-    batch_count,
-    Tally { value: 0.0, error: 0.0, side: 0.0 },
-    (edit sum, part) => {
-      end = if part == last_part { numbers.size } else { (part + 1) * part_size }
-      sum = sum.plus(with_vectors(numbers[part * part_size..end], tally_of))
-    },
-    (edit sum, take later) => { sum = sum.plus(later) },
-  )
+  batches = parallel.filled_by(piece_count(numbers, batch_size), index => {
+    tally_batch(piece(numbers, batch_size, index), tally_of)
+  })
+
+  var sum = Tally {}
+  for index, batch in batches {
+    invariant if sum.value.is_finite() { are_finite(numbers[..start(numbers, batch_size, index)]) }
+
+    sum = sum.plus(batch)
+  }
+
+  sum
 }
+
+fn tally_batch(numbers: [F64], tally_of: pure fn([F64]) -> Tally) -> Tally {
+  require numbers.size >= lane_count
+  claim if result.value.is_finite() { are_finite(numbers) }
+
+  var sum = Tally {}
+  for index in 0..piece_count(numbers, part_size) {
+    invariant if sum.value.is_finite() { are_finite(numbers[..start(numbers, part_size, index)]) }
+
+    sum = sum.plus(with_vectors(piece(numbers, part_size, index), tally_of))
+  }
+
+  sum
+}
+
+// Cuts a list into pieces of this size. The last one also gets any numbers that are too few for a
+// row of their own.
+inline fn piece(numbers: [F64], size: Size, index: Int) -> [F64] {
+  numbers[start(numbers, size, index)..start(numbers, size, index + 1)]
+}
+
+inline fn start(numbers: [F64], size: Size, index: Int) -> Int {
+  if index < piece_count(numbers, size) { index * size } else { numbers.size }
+}
+
+inline fn piece_count(numbers: [F64], size: Size) -> Size { (numbers.size - lane_count) / size + 1 }
 
 simd fn with_vectors(part: [F64], tally_of: pure fn([F64]) -> Tally) -> Tally { tally_of(part) }
 
@@ -184,6 +222,9 @@ type Lanes<n> { values: [F64; n], errors: [F64; n], sides: [F64; n] }
 inline fn tally(numbers: [F64], terms: pure fn(F64) -> (F64, F64)) -> Tally {
   require numbers.size >= lane_count
   proved require numbers.size <= max_size
+  claim if result.value.is_finite() {
+    every number in numbers { terms(number).0.is_finite() }
+  }
 
   // The first row is the one that may be short, so that a whole row can be read and then masked.
   var at: Size = (numbers.size - 1) % lane_count + 1
@@ -195,8 +236,17 @@ inline fn tally(numbers: [F64], terms: pure fn(F64) -> (F64, F64)) -> Tally {
   }
 
   while at + lane_count <= numbers.size {
+    invariant (numbers.size - at) % lane_count == 0
+    invariant if are_finite(values) {
+      every i in 0..at { terms(numbers[i]).0.is_finite() }
+    }
+
     numbers.prefetch(at + prefetch_distance)
     for lane in 0..lane_count {
+      invariant if are_finite(values) {
+        every i in 0..at + lane { terms(numbers[i]).0.is_finite() }
+      }
+
       (term, side) = terms(numbers[at + lane])
       step = two_sum(values[lane], term)
       values[lane] = step.value
@@ -216,6 +266,7 @@ inline fn tally(numbers: [F64], terms: pure fn(F64) -> (F64, F64)) -> Tally {
 // Joins each of the first n lanes with one of the second n, and keeps the corrections of both.
 inline fn halved<n>(values: [F64], errors: [F64], sides: [F64]) -> Lanes<n> {
   require values.size == 2 * n, errors.size == 2 * n, sides.size == 2 * n
+  claim if are_finite(result.values) { are_finite(values) }
 
   var joined = Lanes<n> { values: [0.0; n], errors: [0.0; n], sides: [0.0; n] }
   for lane in 0..n {
