@@ -9,7 +9,7 @@ pub module
 
 must not panic
 
-import ./sums/compensated { Compensated }
+import ./sums/compensated { Compensated, are_finite }
 import ./sums/lanes
 import ./sums/shortcut { Answers }
 
@@ -33,14 +33,15 @@ Problem is Shown {
   }
 }
 
-// Says whether the list really has this problem. Whether an overflow is real is left to the tests.
+// Says whether the list really has this problem, and none that comes before it. Whether an overflow
+// is real is left to the tests.
 spec fn has_problem(numbers: [F64], problem: Problem) -> Bool {
   match problem {
     :empty => numbers.size == 0
-    :only_one => numbers.size == 1
+    :only_one => numbers.size == 1 and are_finite(numbers)
     :not_a_number(index) => is_first_bad(numbers, index) and numbers[index].is_nan()
     :infinite(index) => is_first_bad(numbers, index) and not numbers[index].is_nan()
-    :overflow => numbers.size > 0
+    :overflow => numbers.size > 0 and are_finite(numbers)
   }
 }
 
@@ -56,6 +57,7 @@ pub fn total(numbers: [F64]) -> F64 fails Problem {
   claim terminates
   claim never allocates
   claim if fails Problem(problem) { has_problem(numbers, problem) }
+  claim if not are_finite(numbers) { fails }
   claim if succeeds { result.is_finite() }
   claim if numbers.is_empty() { succeeds and result == 0.0 }
 
@@ -69,7 +71,7 @@ pub fn mean(numbers: [F64]) -> F64 fails Problem {
   claim never allocates
   claim if fails Problem(problem) { has_problem(numbers, problem) }
   claim if numbers.is_empty() { fails :empty }
-  claim if numbers.size > 0 and numbers.all(number => number.is_finite()) { succeeds }
+  claim succeeds == (numbers.size > 0 and are_finite(numbers))
   tested claim if succeeds { result.is_finite() }
 
   shortcut.mean(numbers) else sum_of_numbers(numbers).mean(numbers.size)
@@ -81,6 +83,7 @@ pub fn population_variance(numbers: [F64]) -> F64 fails Problem {
   claim terminates
   claim never allocates
   claim if fails Problem(problem) { has_problem(numbers, problem) }
+  claim if not are_finite(numbers) { fails }
   claim if succeeds { result.is_finite() }
   claim if numbers.is_empty() { fails :empty }
   tested claim if succeeds { result >= 0.0 }
@@ -93,8 +96,10 @@ pub fn sample_variance(numbers: [F64]) -> F64 fails Problem {
   claim terminates
   claim never allocates
   claim if fails Problem(problem) { has_problem(numbers, problem) }
+  claim if not are_finite(numbers) { fails }
   claim if succeeds { result.is_finite() }
-  claim if numbers.size < 2 { fails }
+  claim if numbers.is_empty() { fails :empty }
+  claim if numbers.size == 1 and are_finite(numbers) { fails :only_one }
   tested claim if succeeds { result >= 0.0 }
 
   summarize(numbers).sample_variance()
@@ -110,7 +115,7 @@ pub fn summarize(numbers: [F64]) -> Summary fails Problem {
   claim terminates
   claim never allocates
   claim if fails Problem(problem) { has_problem(numbers, problem) }
-  claim if numbers.all(number => number.is_finite()) { succeeds }
+  claim succeeds == are_finite(numbers)
   claim if succeeds { result.count == numbers.size }
 
   answers = shortcut.answers(numbers) else answers_in_full(numbers)
@@ -178,6 +183,7 @@ const min_parallel_size = 300_000
 pub fn parallel_total(numbers: [F64]) -> F64 fails Problem {
   claim terminates
   claim if fails Problem(problem) { has_problem(numbers, problem) }
+  claim if not are_finite(numbers) { fails }
   claim if succeeds { result.is_finite() }
   claim if numbers.is_empty() { succeeds and result == 0.0 }
 
@@ -189,7 +195,7 @@ pub fn parallel_total(numbers: [F64]) -> F64 fails Problem {
 pub fn parallel_summarize(numbers: [F64]) -> Summary fails Problem {
   claim terminates
   claim if fails Problem(problem) { has_problem(numbers, problem) }
-  claim if numbers.all(number => number.is_finite()) { succeeds }
+  claim succeeds == are_finite(numbers)
   claim if succeeds { result.count == numbers.size }
 
   if numbers.size < min_parallel_size { return summarize(numbers) }
@@ -246,7 +252,7 @@ fn unless_overflowed(answer: F64) -> F64 fails Problem {
 }
 
 fn sum_of_numbers(numbers: [F64]) -> Sum fails Problem {
-  claim succeeds == numbers.all(number => number.is_finite())
+  claim succeeds == are_finite(numbers)
 
   // An infinity or a NaN spoils any sum that it gets into, so the usual case needs no other check.
   sum = lanes.sum_of(numbers, number => number)
