@@ -51,6 +51,11 @@ spec fn is_first_bad(numbers: [F64], index: Int) -> Bool {
     and every before in 0..index { numbers[before].is_finite() }
 }
 
+// A variance is finite, and is never negative or negative zero.
+spec fn is_variance(answer: F64) -> Bool {
+  answer.is_finite() and (answer > 0.0 or identical(answer, 0.0))
+}
+
 // Returns the sum of the numbers, or 0 if there are none. If the true sum is S, the result is
 // within u|S| + 4nu²A of it. A running total that overflows on the way does no harm.
 pub fn total(numbers: [F64]) -> F64 fails Problem {
@@ -84,9 +89,8 @@ pub fn population_variance(numbers: [F64]) -> F64 fails Problem {
   claim never allocates
   claim if fails Problem(problem) { has_problem(numbers, problem) }
   claim if not are_finite(numbers) { fails }
-  claim if succeeds { result.is_finite() }
+  claim if succeeds { is_variance(result) }
   claim if numbers.is_empty() { fails :empty }
-  tested claim if succeeds { result >= 0.0 }
 
   summarize(numbers).population_variance()
 }
@@ -97,10 +101,9 @@ pub fn sample_variance(numbers: [F64]) -> F64 fails Problem {
   claim never allocates
   claim if fails Problem(problem) { has_problem(numbers, problem) }
   claim if not are_finite(numbers) { fails }
-  claim if succeeds { result.is_finite() }
+  claim if succeeds { is_variance(result) }
   claim if numbers.is_empty() { fails :empty }
   claim if numbers.size == 1 and are_finite(numbers) { fails :only_one }
-  tested claim if succeeds { result >= 0.0 }
 
   summarize(numbers).sample_variance()
 }
@@ -151,10 +154,11 @@ pub fn Summary.population_variance(self) -> F64 fails Problem {
     if variance.is_finite() { succeeds } else { fails :overflow }
   }
 
-  claim if succeeds { result.is_finite() and identical(result, variance) }
+  claim if succeeds { is_variance(result) }
+  claim if succeeds and variance >= 0.0 { result == variance }
 
   if @count == 0 { fail :empty }
-  unless_overflowed(@answers.population_variance)
+  as_variance(@answers.population_variance)
 }
 
 pub fn Summary.sample_variance(self) -> F64 fails Problem {
@@ -168,11 +172,12 @@ pub fn Summary.sample_variance(self) -> F64 fails Problem {
     if variance.is_finite() { succeeds } else { fails :overflow }
   }
 
-  claim if succeeds { result.is_finite() and identical(result, variance) }
+  claim if succeeds { is_variance(result) }
+  claim if succeeds and variance >= 0.0 { result == variance }
 
   if @count == 0 { fail :empty }
   if @count == 1 { fail :only_one }
-  unless_overflowed(@answers.sample_variance)
+  as_variance(@answers.sample_variance)
 }
 
 // A shorter list takes about as long as waking the other cores does.
@@ -205,6 +210,8 @@ pub fn parallel_summarize(numbers: [F64]) -> Summary fails Problem {
 
 // The full calculation, which defines the answers. The shortcut has to agree with it.
 fn answers_in_full(numbers: [F64]) -> Answers fails Problem {
+  tested claim if succeeds { not result.has_negative_variance() }
+
   sum = sum_of_numbers(numbers)
   if numbers.is_empty() { return Answers {} }
 
@@ -249,6 +256,13 @@ fn Sum.divided_by(self, count: Size) -> Compensated {
 fn unless_overflowed(answer: F64) -> F64 fails Problem {
   if not answer.is_finite() { fail :overflow }
   answer
+}
+
+// No calculation here should give a negative variance, and each has a tested claim that it doesn't.
+// The prover can't follow their corrections, so this floor is what makes it certain. It can only
+// move an answer toward the true one.
+fn as_variance(answer: F64) -> F64 fails Problem {
+  if unless_overflowed(answer) > 0.0 { answer } else { 0.0 }
 }
 
 fn sum_of_numbers(numbers: [F64]) -> Sum fails Problem {

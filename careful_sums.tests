@@ -23,6 +23,13 @@ test "so does each mix of extreme numbers" {
   expect_right_answers(repeated(mix, each(1, 11)))
 }
 
+test "the floor under a variance changes no true one, and hides no overflow" {
+  variance = each(0.0, 5e-324, 2.5, largest)
+  expect as_variance(variance).bits() == variance.bits()
+  expect as_variance(each(-0.0, -5e-324)).bits() == 0
+  expect as_variance(each(F64.infinity(), -F64.infinity(), F64.nan())) fails :overflow
+}
+
 fn repeated(numbers: [F64], copies: Size) -> List<F64> {
   List.filled_by(numbers.size * copies, i => numbers[i % numbers.size])
 }

@@ -34,6 +34,10 @@ pub data Answers {
   sample_variance: F64 = 0.0,
 }
 
+pub spec fn Answers.has_negative_variance(self) -> Bool {
+  @population_variance < 0.0 or @sample_variance < 0.0
+}
+
 pub simd fn total(numbers: [F64]) -> F64? {
   claim if result is not none { are_finite(numbers) }
 
@@ -50,6 +54,7 @@ pub simd fn mean(numbers: [F64]) -> F64? {
 
 pub simd fn answers(numbers: [F64]) -> Answers? {
   claim if result is some(found) { are_finite(numbers) and found.mean.is_finite() }
+  tested claim if result is some(found) { not found.has_negative_variance() }
 
   if not lane_count <= numbers.size <= max_size { return none }
   answers_from(numbers.size, tally_numbers(numbers), center => tally_squares(numbers, center))
@@ -65,6 +70,7 @@ pub fn parallel_total(numbers: [F64]) -> F64? {
 pub fn parallel_answers(numbers: [F64]) -> Answers? {
   require numbers.size >= lane_count
   claim if result is some(found) { are_finite(numbers) and found.mean.is_finite() }
+  tested claim if result is some(found) { not found.has_negative_variance() }
 
   answers_from(
     numbers.size,
