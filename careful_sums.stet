@@ -11,6 +11,7 @@ must not panic
 
 import ./sums/compensated { Compensated, are_finite }
 import ./sums/lanes
+import ./sums/moderate
 import ./sums/shortcut { Answers }
 
 // Why there's no answer. If several numbers aren't finite, it's about the first of them.
@@ -51,6 +52,11 @@ spec fn is_first_bad(numbers: [F64], index: Int) -> Bool {
     and every before in 0..index { numbers[before].is_finite() }
 }
 
+// The prover can follow the rounding of a sum of these numbers. Larger ones are left to the tests.
+spec fn are_moderate(numbers: [F64]) -> Bool {
+  numbers.size <= 1_000_000_000_000 and every number in numbers { number.abs() <= 1e25 }
+}
+
 // A variance is finite, and is never negative or negative zero.
 spec fn is_variance(answer: F64) -> Bool {
   answer.is_finite() and (answer > 0.0 or identical(answer, 0.0))
@@ -65,6 +71,7 @@ pub fn total(numbers: [F64]) -> F64 fails Problem {
   claim if not are_finite(numbers) { fails }
   claim if succeeds { result.is_finite() }
   claim if numbers.is_empty() { succeeds and result == 0.0 }
+  claim if are_moderate(numbers) { succeeds }
 
   unless_overflowed(shortcut.total(numbers) else sum_of_numbers(numbers).rounded())
 }
@@ -77,6 +84,7 @@ pub fn mean(numbers: [F64]) -> F64 fails Problem {
   claim if fails Problem(problem) { has_problem(numbers, problem) }
   claim if numbers.is_empty() { fails :empty }
   claim succeeds == (numbers.size > 0 and are_finite(numbers))
+  claim if succeeds and are_moderate(numbers) { result.is_finite() }
   tested claim if succeeds { result.is_finite() }
 
   shortcut.mean(numbers) else sum_of_numbers(numbers).mean(numbers.size)
@@ -120,6 +128,7 @@ pub fn summarize(numbers: [F64]) -> Summary fails Problem {
   claim if fails Problem(problem) { has_problem(numbers, problem) }
   claim succeeds == are_finite(numbers)
   claim if succeeds { result.count == numbers.size }
+  claim if are_moderate(numbers) { succeeds and result.answers.has_finite_total_and_mean() }
 
   answers = shortcut.answers(numbers) else answers_in_full(numbers)
   Summary { count: numbers.size, answers }
@@ -191,6 +200,7 @@ pub fn parallel_total(numbers: [F64]) -> F64 fails Problem {
   claim if not are_finite(numbers) { fails }
   claim if succeeds { result.is_finite() }
   claim if numbers.is_empty() { succeeds and result == 0.0 }
+  claim if are_moderate(numbers) { succeeds }
 
   if numbers.size < min_parallel_size { return total(numbers) }
   unless_overflowed(shortcut.parallel_total(numbers) else sum_of_numbers(numbers).rounded())
@@ -202,6 +212,7 @@ pub fn parallel_summarize(numbers: [F64]) -> Summary fails Problem {
   claim if fails Problem(problem) { has_problem(numbers, problem) }
   claim succeeds == are_finite(numbers)
   claim if succeeds { result.count == numbers.size }
+  claim if are_moderate(numbers) { succeeds and result.answers.has_finite_total_and_mean() }
 
   if numbers.size < min_parallel_size { return summarize(numbers) }
   answers = shortcut.parallel_answers(numbers) else answers_in_full(numbers)
@@ -210,6 +221,7 @@ pub fn parallel_summarize(numbers: [F64]) -> Summary fails Problem {
 
 // The full calculation, which defines the answers. The shortcut has to agree with it.
 fn answers_in_full(numbers: [F64]) -> Answers fails Problem {
+  claim if are_moderate(numbers) { succeeds and result.has_finite_total_and_mean() }
   tested claim if succeeds { not result.has_negative_variance() }
 
   sum = sum_of_numbers(numbers)
@@ -237,6 +249,8 @@ const shrink = 1.0.ldexp(-64)
 // Stands for `scaled * scale`, which may be too large for an F64.
 type Sum { scaled: Compensated, scale: F64 = 1.0 }
 
+spec fn Sum.is_moderate(self) -> Bool { moderate.is_sum(@scaled) and @scale == 1.0 }
+
 fn Sum.rounded(self) -> F64 { @scaled.value * @scale }
 
 // A mean lies among its numbers, so it can't overflow. Before it's rounded, it's off by an nth of
@@ -249,7 +263,9 @@ fn Sum.mean(self, count: Size) -> F64 fails Problem {
 // The division comes before the scaling, so that it only overflows if the quotient is too large.
 fn Sum.divided_by(self, count: Size) -> Compensated {
   require count > 0
+  claim if @is_moderate() and count <= moderate.max_count { result.value.is_finite() }
 
+  proof moderate.after_dividing(@scaled, count)
   @scaled.divided_by(F64(count)).scaled_by(@scale)
 }
 
@@ -267,6 +283,7 @@ fn as_variance(answer: F64) -> F64 fails Problem {
 
 fn sum_of_numbers(numbers: [F64]) -> Sum fails Problem {
   claim succeeds == are_finite(numbers)
+  claim if are_moderate(numbers) { succeeds and result.is_moderate() }
 
   // An infinity or a NaN spoils any sum that it gets into, so the usual case needs no other check.
   sum = lanes.sum_of(numbers, number => number)

@@ -1,6 +1,7 @@
 // The hot loop: several compensated sums that run side by side, one in each lane of a vector.
 
 import ./compensated { Compensated, are_finite, two_sum }
+import ./moderate { is_moderate, lanes_fit, max_count, sum_fits }
 
 // With AVX2 this is four vectors of values and four of errors, which keeps the adders busy and
 // still fits in the registers. It's the same on every processor, so that the answers are too.
@@ -32,73 +33,124 @@ spec fn block_loss(rows: Int) -> Int { rows * (rows + 3) / 2 }
 // A long list is added faster than it arrives from memory, so it's asked for 8 KB early.
 const prefetch_distance = 1024
 
+spec fn has_finite_terms(numbers: [F64], term: pure fn(F64) -> F64) -> Bool {
+  every i in 0..numbers.size { term(numbers[i]).is_finite() }
+}
+
 // Returns the sum of `term` of each number.
 pub simd fn sum_of(numbers: [F64], term: pure fn(F64) -> F64) -> Compensated {
+  spec is_small = numbers.size <= max_count and every x in numbers { is_moderate(term(x)) }
+
   claim if numbers.is_empty() { result.value == 0.0 and result.error == 0.0 }
 
   // A term that isn't finite spoils its lane for good, and that lane spoils the sum.
-  claim if result.value.is_finite() {
-    every number in numbers { term(number).is_finite() }
-  }
+  claim if result.value.is_finite() { has_finite_terms(numbers, term) }
+
+  // A sum of moderate terms is far from overflow. The proof counts the steps that each lane takes.
+  claim if is_small { moderate.is_sum(result) }
 
   var values = [0.0; lane_count], errors = [0.0; lane_count]
   var at: Size = 0
+  spec var steps = 0
   while at + lane_count <= numbers.size {
-    invariant if are_finite(values) {
-      every i in 0..at { term(numbers[i]).is_finite() }
-    }
+    invariant at == 0 or numbers.size >= lane_count
+    invariant if are_finite(values) { has_finite_terms(numbers[..at], term) }
+    invariant if is_small { steps <= at and lanes_fit(values, errors, steps, 0) }
 
     block_end = min(at + rows_per_block * lane_count, numbers.size)
     while at + lane_count <= block_end {
-      invariant if are_finite(values) {
-        every i in 0..at { term(numbers[i]).is_finite() }
-      }
+      invariant if are_finite(values) { has_finite_terms(numbers[..at], term) }
+      invariant if is_small { steps <= at and lanes_fit(values, errors, steps, 0) }
+      invariant if is_small { steps < at or at + lane_count <= block_end }
 
       // A row fills two cache lines.
       numbers.prefetch(at + prefetch_distance)
       numbers.prefetch(at + prefetch_distance + lane_count / 2)
       for lane in 0..lane_count {
-        invariant if are_finite(values) {
-          every i in 0..at + lane { term(numbers[i]).is_finite() }
-        }
+        invariant if are_finite(values) { has_finite_terms(numbers[..at + lane], term) }
+        invariant if is_small { lanes_fit(values, errors, steps, lane) }
 
+        proof moderate.after_adding(values[lane], errors[lane], steps, term(numbers[at + lane]))
         step = two_sum(values[lane], term(numbers[at + lane]))
         values[lane] = step.value
         errors[lane] += step.error
       }
 
       at += lane_count
+      spec steps += 1
     }
 
     for lane in 0..lane_count {
-      invariant if are_finite(values) {
-        every i in 0..at { term(numbers[i]).is_finite() }
-      }
+      invariant if are_finite(values) { has_finite_terms(numbers[..at], term) }
+      invariant if is_small { lanes_fit(values, errors, steps, lane) }
 
+      proof moderate.after_folding(values[lane], errors[lane], steps)
       folded = two_sum(values[lane], errors[lane])
       values[lane] = folded.value
       errors[lane] = folded.error
     }
+
+    spec steps += 1
   }
+
+  proof moderate.lanes_fit_more(values, errors, steps, max_count)
 
   // Joining is slow, since each step waits for the last, so it's skipped if the lanes are empty.
-  var sum = Compensated.of(0.0)
-  if numbers.size >= lane_count {
-    for lane in 0..lane_count {
-      invariant if sum.value.is_finite() {
-        every i in 0..lane { values[i].is_finite() }
-      }
-
-      sum = sum.plus(two_sum(values[lane], errors[lane]))
-    }
+  sum = if numbers.size >= lane_count { joined(values, errors) } else { Compensated.of(0.0) }
+  prove if has_finite_terms(numbers[..at], term) and has_finite_terms(numbers[at..], term) {
+    has_finite_terms(numbers, term)
   }
 
-  for index in at..numbers.size {
+  with_leftovers(sum, numbers[at..], term)
+}
+
+inline fn joined(values: [F64; lane_count], errors: [F64; lane_count]) -> Compensated {
+  spec is_small = lanes_fit(values, errors, max_count, 0)
+
+  claim if result.value.is_finite() { are_finite(values) }
+  claim if is_small { sum_fits(result, joined_steps) }
+
+  var sum = Compensated.of(0.0)
+  for lane in 0..lane_count {
+    invariant if sum.value.is_finite() { are_finite(values[..lane]) }
+    invariant if is_small { sum_fits(sum, lane * (max_count + 2)) }
+
+    next = two_sum(values[lane], errors[lane])
+    proof moderate.after_folding(values[lane], errors[lane], max_count)
+    proof moderate.after_joining(sum, lane * (max_count + 2), next, max_count + 1)
+    sum = sum.plus(next)
+  }
+
+  sum
+}
+
+// Each lane brings its own steps, and takes two more as it's joined.
+const joined_steps = lane_count * (max_count + 2)
+
+inline fn with_leftovers(
+  start: Compensated,
+  numbers: [F64],
+  term: pure fn(F64) -> F64,
+) -> Compensated {
+  spec is_small = sum_fits(start, joined_steps)
+    and numbers.size < lane_count
+    and every x in numbers { is_moderate(term(x)) }
+
+  claim if numbers.is_empty() { identical(result, start) }
+  claim if result.value.is_finite() { start.value.is_finite() and has_finite_terms(numbers, term) }
+
+  claim if is_small { moderate.is_sum(result) }
+
+  var sum = start
+  for index, number in numbers {
     invariant if sum.value.is_finite() {
-      every i in 0..index { term(numbers[i]).is_finite() }
+      start.value.is_finite() and has_finite_terms(numbers[..index], term)
     }
 
-    sum = sum.plus(Compensated.of(term(numbers[index])))
+    invariant if is_small { sum_fits(sum, joined_steps + 2 * index) }
+
+    proof moderate.after_adding_last(sum, joined_steps + 2 * index, term(number))
+    sum = sum.plus(Compensated.of(term(number)))
   }
 
   sum

@@ -34,12 +34,16 @@ pub data Answers {
   sample_variance: F64 = 0.0,
 }
 
+pub spec fn Answers.has_finite_total_and_mean(self) -> Bool {
+  @total.is_finite() and @mean.is_finite()
+}
+
 pub spec fn Answers.has_negative_variance(self) -> Bool {
   @population_variance < 0.0 or @sample_variance < 0.0
 }
 
 pub simd fn total(numbers: [F64]) -> F64? {
-  claim if result is not none { are_finite(numbers) }
+  claim if result is some(answer) { are_finite(numbers) and answer.is_finite() }
 
   if not lane_count <= numbers.size <= max_size { return none }
   sum_estimate(tally_numbers(numbers), numbers.size).rounded()
@@ -53,7 +57,7 @@ pub simd fn mean(numbers: [F64]) -> F64? {
 }
 
 pub simd fn answers(numbers: [F64]) -> Answers? {
-  claim if result is some(found) { are_finite(numbers) and found.mean.is_finite() }
+  claim if result is some(found) { are_finite(numbers) and found.has_finite_total_and_mean() }
   tested claim if result is some(found) { not found.has_negative_variance() }
 
   if not lane_count <= numbers.size <= max_size { return none }
@@ -62,14 +66,14 @@ pub simd fn answers(numbers: [F64]) -> Answers? {
 
 pub fn parallel_total(numbers: [F64]) -> F64? {
   require numbers.size >= lane_count
-  claim if result is not none { are_finite(numbers) }
+  claim if result is some(answer) { are_finite(numbers) and answer.is_finite() }
 
   sum_estimate(tally_in_parts(numbers, part => tally_numbers(part)), numbers.size).rounded()
 }
 
 pub fn parallel_answers(numbers: [F64]) -> Answers? {
   require numbers.size >= lane_count
-  claim if result is some(found) { are_finite(numbers) and found.mean.is_finite() }
+  claim if result is some(found) { are_finite(numbers) and found.has_finite_total_and_mean() }
   tested claim if result is some(found) { not found.has_negative_variance() }
 
   answers_from(
