@@ -222,6 +222,7 @@ pub fn parallel_summarize(numbers: [F64]) -> Summary fails Problem {
 // The full calculation, which defines the answers. The shortcut has to agree with it.
 fn answers_in_full(numbers: [F64]) -> Answers fails Problem {
   claim if are_moderate(numbers) { succeeds and result.has_finite_total_and_mean() }
+  tested claim if succeeds { result.mean.is_finite() }
   tested claim if succeeds { not result.has_negative_variance() }
 
   sum = sum_of_numbers(numbers)
@@ -241,10 +242,14 @@ fn answers_in_full(numbers: [F64]) -> Answers fails Problem {
   }
 }
 
-// A sum that overflows is done again with its terms scaled down by this. A list has at most 2^56
-// numbers, so their sum then fits. Scaling by a power of two only rounds the very smallest numbers,
-// by far less than the error bound of a sum that's so large.
-const shrink = 1.0.ldexp(-64)
+// A sum that overflows is done again with its terms scaled down by this. Scaling by a power of two
+// only rounds the very smallest numbers, by far less than the error bound of a sum that's so large.
+const shrink = 1.0.ldexp(-shrink_bits)
+const shrink_bits = 64
+
+// The scaled sum has to fit however long the list is, with room to spare for `two_sum`'s steps.
+// Otherwise a mean could be a NaN, on a list that's too long for any test.
+claim every count: Size { 4 * count <= 1 << shrink_bits }
 
 // Stands for `scaled * scale`, which may be too large for an F64.
 type Sum { scaled: Compensated, scale: F64 = 1.0 }

@@ -1,4 +1,5 @@
-import careful_sums { mean }
+import careful_sums { mean, parallel_summarize, summarize }
+import random
 import ./samples { Shape }
 import ./truth { Truth }
 
@@ -20,6 +21,24 @@ test "the total isn't rounded before it's divided" {
 test "a mean is found even if the total is too large" {
   expect mean([largest, largest / 2.0]) == largest * 0.75
   expect mean(List.filled(each(2, 3, 49, 2001), largest)) == largest
+}
+
+test "a mean is finite and accurate among the very largest floats" (seed: Int, more: u8) {
+  // These are where a mean could round up to infinity, and they're beyond what's proved.
+  var rng = random.new(seed)
+  sign = each(1.0, -1.0)
+  numbers = List.filled_by(Int(more) + 1, _ => {
+    sign * if rng.chance(0.9) { largest } else { F64.from_bits(largest.bits() - u64(rng.below(4))) }
+  })
+
+  truth = Truth.of(numbers)
+  expect truth.allows_mean(mean(numbers)) and truth.allows_mean(summarize(numbers).mean())
+}
+
+test "so is the mean of a long list of them, on several cores" {
+  number = each(largest, -largest)
+  numbers = List.filled(300_002, number) + [number.nextafter(0.0)]
+  expect parallel_summarize(numbers).mean() == number
 }
 
 test "the mean of copies of a number is that number" (number: F64, more: u8) {
