@@ -6,13 +6,16 @@ import ../tests/exact { Exact }
 import ../tests/samples { Shape }
 
 fn expect_tally_within_bound(numbers: [F64], tallied: Tally) {
+  expect_estimate_within_bound(numbers, sum_estimate(tallied, numbers.size))
+}
+
+fn expect_estimate_within_bound(numbers: [F64], estimate: Estimate) {
   var sum = Exact.of(0.0), magnitudes = Exact.of(0.0)
   for number in numbers {
     sum = sum.plus(Exact.of(number))
     magnitudes = magnitudes.plus(Exact.of(number.abs()))
   }
 
-  estimate = sum_estimate(tallied, numbers.size)
   error = Exact.of(estimate.value).plus(Exact.of(estimate.error)).minus(sum).abs()
   unit = magnitudes.times(Exact.of(F64(numbers.size).ldexp(-106)))
   expect error.is_at_most(unit.times(Exact.of_int(33)))
@@ -74,6 +77,13 @@ test "the squares' doubt covers every correction that the center could have" (se
   numbers = List.filled_by(lane_count + Int(more) % 16, _ => 1e16 + F64(2 * rng.between(-1, 1)))
   center = Estimate { value: 1e16, error: each(0.0, 0.3), doubt: each(1e-16, 1e-9, 0.4) }
   expect_squares_covered(each(numbers, List.filled(numbers.size, 1e16)), center)
+}
+
+test "it covers the tally's own loss too, even if the center is certain" (seed: Int, more: u8) {
+  numbers = samples.make(each(Shape.positive, :wild), lane_count + Int(more), seed)
+  center = Estimate { value: 0.0, error: 0.0, doubt: 0.0 }
+  estimate = squares_estimate(tally_squares(numbers, center), center, numbers.size)
+  expect_estimate_within_bound(numbers.map(number => number * number), estimate)
 }
 
 fn expect_squares_covered(numbers: [F64], center: Estimate) {

@@ -98,3 +98,23 @@ test "so do numbers so close together that the mean's correction decides their v
     expect_same_answers(List.filled_by(count, _ => 0.7 + rng.float().ldexp(spread_exponent)))
   }
 }
+
+test "so do squares whose sum is so near a halfway point that their order decides it" (seed: Int) {
+  var rng = random.new(seed)
+  for _ in 0..20 {
+    // These and their opposites are the deviations. Their squares come to 2, half of its last
+    // place, and specks near u². The count is a power of two, so dividing by it keeps all that.
+    speck_exponent = rng.between(-58, -52)
+    specks = List.filled_by((8 << rng.below(3)) - 3, _ => {
+      F64(rng.below(1024)).ldexp(speck_exponent - 10)
+    })
+
+    half = [1.0, 1.0.ldexp(-27), 1.0.ldexp(-27)] + specks
+
+    // The shortcut never answers for a mean of 0.
+    mean = 1.5.ldexp(-20)
+    var numbers = half.flat_map(deviation => [mean + deviation, mean - deviation])
+    rng.shuffle(edit numbers)
+    expect_same_answers(numbers)
+  }
+}
