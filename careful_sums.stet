@@ -202,6 +202,9 @@ pub fn parallel_total(numbers: [F64]) -> F64 fails Problem {
   claim if numbers.is_empty() { succeeds and result == 0.0 }
   claim if are_moderate(numbers) { succeeds }
 
+  // README.md gives this size, and the tests of the parallel route count on it.
+  claim if numbers.size >= 300_000 { shortcut.parallel_total called }
+
   if numbers.size < min_parallel_size { return total(numbers) }
   unless_overflowed(shortcut.parallel_total(numbers) else sum_of_numbers(numbers).rounded())
 }
@@ -213,6 +216,7 @@ pub fn parallel_summarize(numbers: [F64]) -> Summary fails Problem {
   claim succeeds == are_finite(numbers)
   claim if succeeds { result.count == numbers.size }
   claim if are_moderate(numbers) { succeeds and result.answers.has_finite_total_and_mean() }
+  claim if numbers.size >= 300_000 { shortcut.parallel_answers called }
 
   if numbers.size < min_parallel_size { return summarize(numbers) }
   answers = shortcut.parallel_answers(numbers) else answers_in_full(numbers)

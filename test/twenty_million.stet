@@ -30,12 +30,22 @@ fn shuffled_copies(numbers: [F64]) -> List<F64> {
 fn check_same_bits(numbers: [F64], summary: Summary) {
   expected = reference.answers(numbers)
   check("reference", answers_of(summary) == expected)
-  check("parallel summary", answers_of(careful_sums.parallel_summarize(numbers)) == expected)
+
+  start = Clock.monotonic()
+  parallel_summary = careful_sums.parallel_summarize(numbers)
+  check("parallel time", Clock.monotonic() - start <= time_limit)
+  check("counts", summary.count == numbers.size and parallel_summary.count == numbers.size)
+  check("parallel summary", answers_of(parallel_summary) == expected)
   check("parallel total", careful_sums.parallel_total(numbers) == expected.total)
+  check("long total", careful_sums.total(numbers) == expected.total)
+  check("long mean", careful_sums.mean(numbers) == expected.mean)
 
   for count in 2..2100 {
     column = numbers[count * 1000..][..count]
-    check("short summary", answers_of(careful_sums.summarize(column)) == reference.answers(column))
+    short = reference.answers(column)
+    check("short summary", answers_of(careful_sums.summarize(column)) == short)
+    check("short total", (some(careful_sums.total(column)) catch :overflow { none }) == short.total)
+    check("short mean", careful_sums.mean(column) == short.mean)
   }
 }
 

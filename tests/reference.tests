@@ -70,6 +70,15 @@ test "so do sums so near a halfway point that the order of addition decides them
   for _ in 0..20 { expect_same_answers(near_halfway(edit rng)) }
 }
 
+test "so do such sums when they're spread among the cores" {
+  set_time_limit(120s)
+  var rng = random.new(each(0..4))
+  var numbers = near_halfway(edit rng)
+  numbers.grow_to(300_003, 0.0)
+  rng.shuffle(edit numbers)
+  expect_same_answers(numbers)
+}
+
 // Returns 1 and half of its last place, among specks near u² and pairs that cancel. Half of the
 // counts are powers of two, so that the mean is near a halfway point too.
 fn near_halfway(edit rng: random.Rng) -> List<F64> {

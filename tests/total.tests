@@ -14,6 +14,13 @@ test "small lists have exact totals" {
 
 test "a total of zero is never negative zero" {
   expect total(List.filled(each(0, 1, 16, 17), -0.0)).bits() == 0
+  expect careful_sums.summarize(List.filled(each(0, 1, 16), -0.0)).total().bits() == 0
+}
+
+test "nor is one that's added on several cores" {
+  zeros = List.filled(300_003, -0.0)
+  expect careful_sums.parallel_total(zeros).bits() == 0
+  expect careful_sums.parallel_summarize(zeros).total().bits() == 0
 }
 
 test "every number is counted once, whatever is left over from the lanes and blocks" {

@@ -37,6 +37,13 @@ test "copies of an extreme number have a variance of exactly zero" {
   expect sample_variance(List.filled(each(2, 3, 49, 2001), number)).bits() == 0
 }
 
+test "a long list of copies has that number as its mean, and no variance, on several cores" {
+  number = each(0.1, -1e100 / 3.0, 5e-324, largest)
+  summary = careful_sums.parallel_summarize(List.filled(300_003, number))
+  expect summary.mean() == number
+  expect summary.population_variance().bits() == 0 and summary.sample_variance().bits() == 0
+}
+
 test "one number that differs in its last bit is noticed" {
   number = each(0.1, 1e100 / 3.0, 1.0.nextafter(0.0))
   expect_accurate(List.filled(each(1, 2, 5000), number) + [number.nextafter(largest)])
