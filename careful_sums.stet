@@ -274,7 +274,6 @@ fn Sum.divided_by(self, count: Size) -> Compensated {
   require count > 0
   claim if @is_moderate() and count <= moderate.max_count { result.value.is_finite() }
 
-  proof moderate.after_dividing(@scaled, count)
   @scaled.divided_by(F64(count)).scaled_by(@scale)
 }
 

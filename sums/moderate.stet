@@ -81,14 +81,5 @@ pub proof fn after_adding_last(sum: Compensated, steps: Int, term: F64) {
 
   claim if applies { sum_fits(sum.plus(Compensated.of(term)), steps + 2) }
 
-  if applies {
-    prove fits(term, 0.0, 1)
-    after_joining(sum, steps, Compensated.of(term), 1)
-  }
-}
-
-pub proof fn after_dividing(sum: Compensated, count: Size) {
-  claim if is_sum(sum) and 1 <= count <= max_count {
-    sum.divided_by(F64(count)).value.abs() <= 1e42
-  }
+  if applies { after_joining(sum, steps, Compensated.of(term), 1) }
 }
