@@ -248,12 +248,11 @@ fn answers_in_full(numbers: [F64]) -> Answers fails Problem {
 
 // A sum that overflows is done again with its terms scaled down by this. Scaling by a power of two
 // only rounds the very smallest numbers, by far less than the error bound of a sum that's so large.
-const shrink = 1.0.ldexp(-shrink_bits)
-const shrink_bits = 64
+const shrink = 1.0.ldexp(-64)
 
 // The scaled sum has to fit however long the list is, with room to spare for `two_sum`'s steps.
 // Otherwise a mean could be a NaN, on a list that's too long for any test.
-claim every count: Size { 4 * count <= 1 << shrink_bits }
+claim 0.0 < F64(Size.largest()) * shrink <= 0.25
 
 // Stands for `scaled * scale`, which may be too large for an F64.
 type Sum { scaled: Compensated, scale: F64 = 1.0 }
