@@ -204,6 +204,7 @@ pub fn parallel_total(numbers: [F64]) -> F64 fails Problem {
 
   // README.md gives this size, and the tests of the parallel route count on it.
   claim if numbers.size >= 300_000 { shortcut.parallel_total called }
+  claim if shortcut.parallel_total returned some(_) { lanes.sum_of never called }
 
   if numbers.size < min_parallel_size { return total(numbers) }
   unless_overflowed(shortcut.parallel_total(numbers) else sum_of_numbers(numbers).rounded())
@@ -217,6 +218,7 @@ pub fn parallel_summarize(numbers: [F64]) -> Summary fails Problem {
   claim if succeeds { result.count == numbers.size }
   claim if are_moderate(numbers) { succeeds and result.answers.has_finite_total_and_mean() }
   claim if numbers.size >= 300_000 { shortcut.parallel_answers called }
+  claim if shortcut.parallel_answers returned some(_) { lanes.sum_of never called }
 
   if numbers.size < min_parallel_size { return summarize(numbers) }
   answers = shortcut.parallel_answers(numbers) else answers_in_full(numbers)
