@@ -3,6 +3,7 @@
 
 import random
 import ../tests/exact { Exact }
+import ../tests/reference
 import ../tests/samples { Shape }
 
 fn expect_tally_within_bound(numbers: [F64], tallied: Tally) {
@@ -62,6 +63,21 @@ test "so is one that's done in parts, whatever is left for the last" {
 test "a long list takes the shortcut in parts" {
   numbers = samples.make(each(Shape.wild, :positive), 10_000, 1)
   expect parallel_total(numbers) is not none and parallel_answers(numbers) is not none
+}
+
+test "in parts, it gives the reference's variances or none, however close the numbers are" (
+  seed: Int,
+) {
+  // The center's doubt decides these. It rarely does in a list that's long enough for the public
+  // calls to share among cores, so this takes their route with short ones.
+  var rng = random.new(seed)
+  for spread_exponent in -52..-20 {
+    numbers = List.filled_by(rng.between(8, 40), _ => 0.7 + rng.float().ldexp(spread_exponent))
+    found = parallel_answers(numbers) else continue
+    expected = reference.answers(numbers)
+    expect found.population_variance == expected.population_variance
+    expect found.sample_variance == expected.sample_variance
+  }
 }
 
 test "nearly every wild list takes the shortcut" {
