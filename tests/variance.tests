@@ -17,6 +17,19 @@ test "a variance needs enough numbers" {
   expect sample_variance([7.0]) fails :only_one
 }
 
+test "one number is its own total and mean, and has no variance" (generated: F64) {
+  number = each(generated, largest, -largest, 1e200, 5e-324)
+  if not number.is_finite() { return }
+
+  expect total([number]) == number and careful_sums.parallel_total([number]) == number
+  expect mean([number]) == number
+  expect population_variance([number]).bits() == 0
+  for summary in [summarize([number]), careful_sums.parallel_summarize([number])] {
+    expect summary.total() == number and summary.mean() == number
+    expect summary.population_variance().bits() == 0
+  }
+}
+
 test "a large offset doesn't change a variance" {
   offset = each(0.0, 1e9, -1e15)
   expect sample_variance([4.0, 7.0, 13.0, 16.0].map(number => number + offset)) == 30.0
