@@ -14,7 +14,8 @@
 
 ## Rules that must always hold
 1. My total is within the documented bound of the true sum, however much the numbers cancel and
-   whatever their order. A plain compensated loop's total is within its documented bound too.
+   whatever their order. A plain compensated loop's total is within its documented bound too, unless
+   its running total overflows.
 2. My mean and variance are within their documented bounds, even if the numbers are huge and close
    together.
 3. A variance is never negative, and it's exactly 0 if all my numbers are the same.

@@ -63,7 +63,7 @@ spec fn is_variance(answer: F64) -> Bool {
 }
 
 // Returns the sum of the numbers, or 0 if there are none. If the true sum is S, the result is
-// within u|S| + 4nu²A of it. A running total that overflows on the way does no harm.
+// within u|S| + 4nu²A of it, even if a running total overflows on the way.
 pub fn total(numbers: [F64]) -> F64 fails Problem {
   claim terminates
   claim never allocates

@@ -1,4 +1,5 @@
 import careful_sums { Problem, mean, population_variance, sample_variance, total }
+import ./plain
 import ./samples
 import ./truth { Truth }
 
@@ -60,6 +61,21 @@ test "a running total may overflow on the way" {
   count = each(2, 16, 40, 2000)
   expect total(List.filled(count, largest) + List.filled(count - 1, -largest)) == largest
   expect total([largest, largest, -largest, -largest, 0.1]) == 0.1
+}
+
+test "a plain loop has no total once its running total overflows" {
+  numbers = [1e308, 1e308, -1e308]
+  expect total(numbers) == 1e308
+  expect plain.total(numbers).is_nan()
+}
+
+test "an overflow on the way only costs the digits of numbers below 1e-288" {
+  huge: List<F64> = [1e308, 1e308, -1e308, -1e308]
+  kept = each(1e-288, 1e-288.nextafter(1.0))
+  expect total(huge + [kept]) == kept
+
+  lost = huge + [1e-305]
+  expect total(lost) == 0.0 and Truth.of(lost).allows_total(0.0)
 }
 
 test "an overflow in just the correction isn't an overflow of the total" {
