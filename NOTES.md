@@ -1,6 +1,10 @@
 # Notes
 
 ## Open questions about the spec
+- SPEC.md allows for heavy cancellation in the bound, and doesn't say whether a caller should be told
+  when it has cost every digit. Here they aren't. Eight of 1e100, eight of -1e100 and sixteen of 1
+  get a total of 2, where the truth is 16. Such a list could be refused, or added again exactly,
+  which takes about 150 ms for twenty million numbers. Either would change today's answers.
 - SPEC.md asks for "clearly stated results" for empty input, infinities, invalid numbers and
   overflow, and doesn't say which. Here they are failures that name the problem, and never an
   infinity or a NaN. So the total of 1 and infinity is refused, where IEEE arithmetic gives infinity.
