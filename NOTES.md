@@ -1,21 +1,5 @@
 # Notes
 
-## Open questions about the spec
-- SPEC.md allows for heavy cancellation in the bound, and doesn't say whether a caller should be told
-  when it has cost every digit. Here they aren't. Eight of 1e100, eight of -1e100 and sixteen of 1
-  get a total of 2, where the truth is 16. Such a list could be refused, or added again exactly,
-  which takes about 150 ms for twenty million numbers. Either would change today's answers.
-- SPEC.md asks for "clearly stated results" for empty input, infinities, invalid numbers and
-  overflow, and doesn't say which. Here they are failures that name the problem, and never an
-  infinity or a NaN. So the total of 1 and infinity is refused, where IEEE arithmetic gives infinity.
-  The one exception is the total of no numbers, which is 0.
-- SPEC.md doesn't say whether "variance" divides by n or by n - 1. Both are offered, each by name.
-- SPEC.md doesn't say whether a call may use threads. `total` and `summarize` don't, since callers may
-  rely on their never allocating. On four cores, the `parallel_` calls are four times as fast on a
-  long list, and could take their place if that promise isn't wanted.
-- SPEC.md lets the order of addition change an answer within its bound, but the tuning ticket says to
-  keep every answer. That's taken to mean every bit, which is why the shortcut checks its rounding.
-
 ## Rules that must always hold
 1. My total is within the documented bound of the true sum, however much the numbers cancel and
    whatever their order. A plain compensated loop's total is within its documented bound too, unless
@@ -27,8 +11,22 @@
 5. I'm only told of an overflow if the answer itself is too large, and not just a step on the way.
 6. No list of numbers crashes or hangs my app.
 7. Twenty million numbers are summarized in a few seconds at most.
+8. However my numbers are split up, ordered and joined, a running summary's answers are within the
+   documented bounds of the true ones.
+9. A step that's refused leaves my running summary exactly as it was.
 
 ## Other rules
-- The same list gives the same bits on any processor and any number of cores.
+- The same list gives the same bits by each call that takes a whole list, on any processor and any
+  number of cores. A running summary's bits may differ from those, but the same steps give the same
+  bits on any processor.
+- Only the `parallel_` calls use threads.
 - The mean of copies of a number is exactly that number.
 - A total or a variance of zero is never negative zero. A negative mean that rounds to zero may be.
+- A running summary holds at most 10^12 numbers. A step that would pass that is refused as too many,
+  unless it has a NaN or an infinity, which is reported instead.
+- A running summary refuses a NaN or an infinity even with a frequency of 0. Its index is the count
+  so far, plus its place in the list if it came in one.
+- A running summary's overflow is judged on the numbers that it holds when it's asked.
+- A running summary's memory doesn't grow with its count, nor a step's time with its frequency.
+  Twenty million numbers take under three seconds one at a time, and in lists of ten thousand at most
+  three times as long as `summarize` takes for them all.
