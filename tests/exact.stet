@@ -6,8 +6,10 @@ import big { Integer }
 // The denominator is positive. Fractions aren't reduced, so compare them with `equals`.
 pub type Exact { numerator: Integer, denominator: Integer }
 
-pub fn Exact.of_int(n: Int) -> Exact {
-  Exact { numerator: Integer.from_int(n), denominator: Integer.from_int(1) }
+pub fn Exact.of_int(n: Int) -> Exact { Exact.of_integer(Integer.from_int(n)) }
+
+pub fn Exact.of_integer(take n: Integer) -> Exact {
+  Exact { numerator: n, denominator: Integer.from_int(1) }
 }
 
 // Every finite F64 is a whole number of 2^-1074ths. Using that one denominator for all of them
