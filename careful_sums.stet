@@ -7,12 +7,16 @@
 
 pub module
 
+part running
+
 must not panic
 
+import big { Integer }
 import ./sums/compensated { Compensated, are_finite }
 import ./sums/lanes
 import ./sums/moderate
 import ./sums/shortcut { Answers }
+import ./sums/wide { WideSum }
 
 // Why there's no answer. If several numbers aren't finite, it's about the first of them.
 pub type Problem =
@@ -21,6 +25,7 @@ pub type Problem =
   | not_a_number(Size)  // The number at this index is a NaN.
   | infinite(Size)      // The number at this index is an infinity.
   | overflow            // The answer is too large for an F64.
+  | too_many            // A running summary would hold more than 10^12 numbers.
 
 Problem is Shown {
   fn text(self) -> Text {
@@ -30,6 +35,7 @@ Problem is Shown {
       :not_a_number(index) => "the value at index {index} isn't a number"
       :infinite(index) => "the value at index {index} is infinite"
       :overflow => "the answer is too large"
+      :too_many => "there are too many numbers"
     }
   }
 }
@@ -43,6 +49,7 @@ spec fn has_problem(numbers: [F64], problem: Problem) -> Bool {
     :not_a_number(index) => is_first_bad(numbers, index) and numbers[index].is_nan()
     :infinite(index) => is_first_bad(numbers, index) and not numbers[index].is_nan()
     :overflow => numbers.size > 0 and are_finite(numbers)
+    :too_many => false
   }
 }
 
@@ -299,10 +306,14 @@ fn sum_of_numbers(numbers: [F64]) -> Sum fails Problem {
   if sum.is_finite() { return Sum { scaled: sum } }
 
   if numbers.find_where(number => not number.is_finite()) is some(index) {
-    fail if numbers[index].is_nan() { Problem.not_a_number(index) } else { :infinite(index) }
+    fail not_finite(numbers[index], index)
   }
 
   Sum { scaled: lanes.sum_of(numbers, number => number * shrink), scale: 1.0 / shrink }
+}
+
+fn not_finite(number: F64, index: Size) -> Problem {
+  if number.is_nan() { :not_a_number(index) } else { :infinite(index) }
 }
 
 // The shortcut's `tally_squares` has to round each square just as this does.

@@ -95,4 +95,5 @@ test "a problem reads as a sentence" {
   expect "{Problem.not_a_number(3)}" == "the value at index 3 isn't a number"
   expect "{Problem.infinite(0)}" == "the value at index 0 is infinite"
   expect "{Problem.overflow}" == "the answer is too large"
+  expect "{Problem.too_many}" == "there are too many numbers"
 }

@@ -3,7 +3,7 @@
 
 import ./exact { Exact }
 
-pub type Truth { count: Int, sum: Exact, magnitudes: Exact, squares: Exact }
+pub type Truth { pub readonly count: Int, sum: Exact, magnitudes: Exact, squares: Exact }
 
 pub fn Truth.of(numbers: [F64]) -> Truth {
   var sum = Exact.of(0.0), magnitudes = Exact.of(0.0), squares = sum.times(sum)
@@ -25,6 +25,16 @@ pub fn Truth.repeated(self, copies: Int) -> Truth {
     sum: @sum.times(factor),
     magnitudes: @magnitudes.times(factor),
     squares: @squares.times(factor),
+  }
+}
+
+// Returns the truth about these numbers and the other's together.
+pub fn Truth.plus(self, other: Truth) -> Truth {
+  Truth {
+    count: @count + other.count,
+    sum: @sum.plus(other.sum),
+    magnitudes: @magnitudes.plus(other.magnitudes),
+    squares: @squares.plus(other.squares),
   }
 }
 

@@ -1,0 +1,109 @@
+// A summary that takes its numbers as they come.
+//
+// It keeps their count n, their sum S and the sum Q of their squares. The variance is then
+// (nQ - S²) / n², which is the textbook formula that loses its digits when S and Q are rounded.
+// Here they never are, so no error builds up, and only an answer can overflow.
+
+part of careful_sums
+
+const max_count = 1_000_000_000_000
+
+// How many copies of a number there are.
+pub type Frequency = Int where it >= 0
+
+// Its answers have the same error bounds and problems as a Summary's, for all that has gone in. A
+// step that fails changes nothing, and a copy is independent of its original.
+pub type RunningSummary { pub readonly count: Size, sum: WideSum, squares: WideSum }
+  claim @count <= max_count
+  claim @sum.terms <= @count and @squares.terms <= @count
+
+pub fn RunningSummary.new() -> RunningSummary {
+  claim result.count == 0
+
+  RunningSummary { count: 0, sum: WideSum.new(), squares: WideSum.new() }
+}
+
+// Adds `frequency` copies of a number. A NaN or an infinity is refused even if that's 0.
+pub fn RunningSummary.add(edit self, number: F64, frequency: Frequency = 1) fails Problem {
+  spec held = old @count
+
+  claim terminates
+  claim never allocates
+  claim if number.is_nan() { fails :not_a_number(held) }
+  claim if not number.is_nan() and not number.is_finite() { fails :infinite(held) }
+  claim if number.is_finite() {
+    if held + frequency <= 1_000_000_000_000 { succeeds } else { fails :too_many }
+  }
+
+  claim if succeeds { @count == held + frequency } else { identical(self, old self) }
+
+  if not number.is_finite() { fail not_finite(number, @count) }
+  @check_room(frequency)
+
+  @sum.add_product(number, 1.0, frequency)
+  @squares.add_product(number, number, frequency)
+  @count += frequency
+}
+
+fn RunningSummary.check_room(self, more: Frequency) fails Problem {
+  if more > max_count - @count { fail :too_many }
+}
+
+pub fn RunningSummary.total(self) -> F64 fails Problem {
+  claim terminates
+  claim if succeeds { result.is_finite() } else { fails :overflow }
+
+  rounded_quotient(@sum.units(), one())
+}
+
+pub fn RunningSummary.mean(self) -> F64 fails Problem {
+  claim terminates
+  claim if @count == 0 { fails :empty }
+  claim if @count > 0 {
+    if succeeds { result.is_finite() } else { fails :overflow }
+  }
+
+  if @count == 0 { fail :empty }
+  rounded_quotient(@sum.units(), one().mul_int(@count))
+}
+
+pub fn RunningSummary.population_variance(self) -> F64 fails Problem {
+  claim terminates
+  claim if @count == 0 { fails :empty }
+  claim if @count > 0 {
+    if succeeds { is_variance(result) } else { fails :overflow }
+  }
+
+  if @count == 0 { fail :empty }
+  @variance(@count)
+}
+
+pub fn RunningSummary.sample_variance(self) -> F64 fails Problem {
+  claim terminates
+  claim if @count == 0 { fails :empty }
+  claim if @count == 1 { fails :only_one }
+  claim if @count > 1 {
+    if succeeds { is_variance(result) } else { fails :overflow }
+  }
+
+  if @count == 0 { fail :empty }
+  if @count == 1 { fail :only_one }
+  @variance(@count - 1)
+}
+
+// Returns (nQ - S²) / (n * divisor). S² has twice the fraction bits, so the rest are shifted to
+// match.
+fn RunningSummary.variance(self, divisor: Size) -> F64 fails Problem {
+  sum = @sum.units()
+  spread = @squares.units().mul_int(@count).shl(wide.fraction_bits).sub(sum.mul(sum))
+  denominator = one().mul_int(@count).mul_int(divisor).shl(wide.fraction_bits)
+  as_variance(rounded_quotient(spread, denominator))
+}
+
+// Returns 1 in a WideSum's units.
+fn one() -> Integer { Integer.from_int(1).shl(wide.fraction_bits) }
+
+// Returns the nearest F64. This is the only time that an answer is rounded.
+fn rounded_quotient(dividend: Integer, divisor: Integer) -> F64 fails Problem {
+  unless_overflowed(dividend.divide_to_float(divisor) else F64.infinity())
+}

@@ -1,0 +1,115 @@
+import careful_sums { RunningSummary }
+import ./running_checks { is_right }
+import ./samples { Shape }
+import ./truth { Truth }
+
+const largest = F64.max_value()
+const infinity = F64.infinity()
+const most = 1_000_000_000_000
+
+fn one_at_a_time(numbers: [F64]) -> RunningSummary {
+  var summary = RunningSummary.new()
+  for number in numbers { summary.add(number) }
+  summary
+}
+
+fn expect_variances(summary: RunningSummary, population: F64, sample: F64) {
+  expect summary.population_variance().bits() == population.bits()
+  expect summary.sample_variance().bits() == sample.bits()
+}
+
+fn expect_empty(summary: RunningSummary) {
+  expect summary.count == 0 and summary.total().bits() == 0
+  expect summary.mean() fails :empty
+  expect summary.population_variance() fails :empty
+  expect summary.sample_variance() fails :empty
+}
+
+test "a running summary is empty until it has a number" {
+  var summary = RunningSummary.new()
+  expect_empty(summary)
+  summary.add(5.0, frequency: 0)
+  expect_empty(summary)
+
+  summary.add(7.0)
+  expect summary.count == 1 and summary.total() == 7.0 and summary.mean() == 7.0
+  expect summary.population_variance().bits() == 0
+  expect summary.sample_variance() fails :only_one
+}
+
+test "a total that overflowed is given again once it's in range" {
+  var summary = one_at_a_time([1e308, 1e308])
+  expect summary.total() fails :overflow
+  expect summary.mean() == 1e308
+  expect_variances(summary, 0.0, 0.0)
+
+  summary.add(-1e308)
+  expect summary.total() == 1e308
+  expect summary.population_variance() fails :overflow
+  expect summary.sample_variance() fails :overflow
+}
+
+test "a variance that overflowed is given again once it's in range" {
+  var summary = one_at_a_time([1e155, -1e155])
+  expect summary.population_variance() fails :overflow
+  expect summary.sample_variance() fails :overflow
+
+  summary.add(0.0, frequency: 1_999_998)
+  expect summary.population_variance().is_near(1e304, 1e289)
+  expect is_right(summary, Truth.of([1e155, -1e155]).plus(Truth.of([0.0]).repeated(1_999_998)))
+}
+
+test "a running total overflows just where it would round to infinity" {
+  half_step = 1.0.ldexp(970)
+  expect one_at_a_time([largest, half_step, -5e-324]).total() == largest
+  expect one_at_a_time([largest, half_step]).total() fails :overflow
+}
+
+test "numbers that are added singly lose nothing, however much they cancel" {
+  expect one_at_a_time([1e100, 1e50, 1.0, -1e100, -1e50]).total() == 1.0
+  expect one_at_a_time([largest, largest, 5e-324, -largest, -largest]).total() == 5e-324
+}
+
+test "a running total or variance is never negative zero" {
+  summary = one_at_a_time([-0.0, -0.0])
+  expect summary.total().bits() == 0
+  expect_variances(summary, 0.0, 0.0)
+  expect one_at_a_time([-1.5, 1.5]).total().bits() == 0
+  expect_variances(one_at_a_time([1e-170, -1e-170]), 0.0, 0.0)
+}
+
+test "a bad number is reported ahead of a frequency that's 0 or too large" {
+  var summary = one_at_a_time([1.0, 2.0, 3.0])
+  frequency = each(0, 1, most, Int.max_value())
+  expect summary.add(F64.nan(), frequency) fails :not_a_number(3)
+  expect summary.add(each(infinity, -infinity), frequency) fails :infinite(3)
+  expect is_right(summary, Truth.of([1.0, 2.0, 3.0]))
+}
+
+test "a frequency can fill a running summary, and no more" {
+  number = each(0.1, largest, -largest, 5e-324)
+  var summary = one_at_a_time([number])
+  expect summary.add(1.0, each(most, Int.max_value())) fails :too_many
+
+  summary.add(number, most - 1)
+  expect summary.add(1.0) fails :too_many
+  expect summary.count == most and summary.mean() == number
+  expect_variances(summary, 0.0, 0.0)
+}
+
+test "one number that differs in its last bit is noticed among the most" {
+  number = each(0.1, 1e100 / 3.0, 1.0.nextafter(0.0), 1e-150, 1e175)
+  other = number.nextafter(largest)
+  var summary = one_at_a_time([other])
+  summary.add(number, most - 1)
+  expect is_right(summary, Truth.of([other]).plus(Truth.of([number]).repeated(most - 1)))
+}
+
+test "numbers with frequencies get accurate answers" (shape: Shape, seed: Int, counts: List<u32>) {
+  var summary = RunningSummary.new(), truth = Truth.of([])
+  for index, number in samples.make(shape, counts.size, seed) {
+    summary.add(number, counts[index])
+    truth = truth.plus(Truth.of([number]).repeated(counts[index]))
+    expect is_right(summary, truth)
+  }
+}
