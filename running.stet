@@ -45,6 +45,22 @@ pub fn RunningSummary.add(edit self, number: F64, frequency: Frequency = 1) fail
   @count += frequency
 }
 
+// Adds all the numbers that another running summary holds.
+pub fn RunningSummary.join(edit self, other: RunningSummary) fails Problem {
+  spec joined_count = old @count + other.count
+
+  claim terminates
+  claim never allocates
+  claim if joined_count <= 1_000_000_000_000 { succeeds } else { fails :too_many }
+  claim if succeeds { @count == joined_count } else { identical(self, old self) }
+
+  @check_room(other.count)
+
+  @sum.join(other.sum)
+  @squares.join(other.squares)
+  @count += other.count
+}
+
 fn RunningSummary.check_room(self, more: Frequency) fails Problem {
   if more > max_count - @count { fail :too_many }
 }

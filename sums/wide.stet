@@ -54,6 +54,13 @@ inline fn add_digits(edit limbs: [i128; limb_count], digits: i128, position: Int
   limbs[position / limb_spacing] += digits * (1 << (position % limb_spacing)) * copies
 }
 
+pub fn WideSum.join(edit self, other: WideSum) {
+  require @terms + other.terms <= max_terms
+
+  for index in 0..limb_count { @limbs[index] += other.limbs[index] }
+  @terms += other.terms
+}
+
 // Returns the sum times 2^fraction_bits, which is a whole number.
 pub fn WideSum.units(self) -> Integer {
   var units = Integer.from_int(0)

@@ -28,6 +28,7 @@ fn expect_empty(summary: RunningSummary) {
 test "a running summary is empty until it has a number" {
   var summary = RunningSummary.new()
   expect_empty(summary)
+  summary.join(RunningSummary.new())
   summary.add(5.0, frequency: 0)
   expect_empty(summary)
 
@@ -112,4 +113,25 @@ test "numbers with frequencies get accurate answers" (shape: Shape, seed: Int, c
     truth = truth.plus(Truth.of([number]).repeated(counts[index]))
     expect is_right(summary, truth)
   }
+}
+
+test "two running summaries join either way round, and the other is unchanged" {
+  low = one_at_a_time([1e16, 1e16 + 2.0])
+  high = one_at_a_time([1e16 + 2.0, 1e16 + 4.0])
+  (first, other) = if each(true, false) { (low, high) } else { (high, low) }
+  var joined = copy first
+  joined.join(other)
+  expect joined.count == 4 and joined.mean() == 1e16 + 2.0
+  expect_variances(joined, 2.0, 8.0 / 3.0)
+  expect other.count == 2
+  expect_variances(other, 1.0, 2.0)
+}
+
+test "a join can fill a running summary, and no more" {
+  var summary = RunningSummary.new()
+  summary.add(largest, most / 2)
+  summary.join(summary)
+  expect summary.join(one_at_a_time([1.0])) fails :too_many
+  expect summary.join(RunningSummary.new()) succeeds
+  expect is_right(summary, Truth.of([largest]).repeated(most))
 }
