@@ -45,6 +45,33 @@ pub fn RunningSummary.add(edit self, number: F64, frequency: Frequency = 1) fail
   @count += frequency
 }
 
+// Adds a list, whole or not at all. A bad number's index counts the numbers that were there before.
+pub fn RunningSummary.add_all(edit self, numbers: [F64]) fails Problem {
+  spec held = old @count
+
+  claim terminates
+  claim never allocates
+  claim if not are_finite(numbers) { fails }
+  claim if fails Problem(problem) {
+    match problem {
+      :not_a_number(index) => is_first_bad(numbers, index - held) and numbers[index - held].is_nan()
+      :infinite(index) => is_first_bad(numbers, index - held) and not numbers[index - held].is_nan()
+      :too_many => are_finite(numbers) and held + numbers.size > 1_000_000_000_000
+      :empty | :only_one | :overflow => false
+    }
+  }
+
+  claim if succeeds { @count == held + numbers.size } else { identical(self, old self) }
+
+  if numbers.find_where(number => not number.is_finite()) is some(index) {
+    fail not_finite(numbers[index], @count + index)
+  }
+
+  @check_room(numbers.size)
+
+  for number in numbers { @add(number) }
+}
+
 // Adds all the numbers that another running summary holds.
 pub fn RunningSummary.join(edit self, other: RunningSummary) fails Problem {
   spec joined_count = old @count + other.count

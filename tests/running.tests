@@ -13,6 +13,16 @@ fn one_at_a_time(numbers: [F64]) -> RunningSummary {
   summary
 }
 
+fn as_a_list(numbers: [F64]) -> RunningSummary {
+  var summary = RunningSummary.new()
+  summary.add_all(numbers)
+  summary
+}
+
+fn either_way(numbers: [F64]) -> RunningSummary {
+  if each(true, false) { one_at_a_time(numbers) } else { as_a_list(numbers) }
+}
+
 fn expect_variances(summary: RunningSummary, population: F64, sample: F64) {
   expect summary.population_variance().bits() == population.bits()
   expect summary.sample_variance().bits() == sample.bits()
@@ -28,6 +38,7 @@ fn expect_empty(summary: RunningSummary) {
 test "a running summary is empty until it has a number" {
   var summary = RunningSummary.new()
   expect_empty(summary)
+  summary.add_all([])
   summary.join(RunningSummary.new())
   summary.add(5.0, frequency: 0)
   expect_empty(summary)
@@ -39,7 +50,7 @@ test "a running summary is empty until it has a number" {
 }
 
 test "a total that overflowed is given again once it's in range" {
-  var summary = one_at_a_time([1e308, 1e308])
+  var summary = either_way([1e308, 1e308])
   expect summary.total() fails :overflow
   expect summary.mean() == 1e308
   expect_variances(summary, 0.0, 0.0)
@@ -51,7 +62,7 @@ test "a total that overflowed is given again once it's in range" {
 }
 
 test "a variance that overflowed is given again once it's in range" {
-  var summary = one_at_a_time([1e155, -1e155])
+  var summary = either_way([1e155, -1e155])
   expect summary.population_variance() fails :overflow
   expect summary.sample_variance() fails :overflow
 
@@ -72,11 +83,11 @@ test "numbers that are added singly lose nothing, however much they cancel" {
 }
 
 test "a running total or variance is never negative zero" {
-  summary = one_at_a_time([-0.0, -0.0])
+  summary = either_way([-0.0, -0.0])
   expect summary.total().bits() == 0
   expect_variances(summary, 0.0, 0.0)
-  expect one_at_a_time([-1.5, 1.5]).total().bits() == 0
-  expect_variances(one_at_a_time([1e-170, -1e-170]), 0.0, 0.0)
+  expect either_way([-1.5, 1.5]).total().bits() == 0
+  expect_variances(either_way([1e-170, -1e-170]), 0.0, 0.0)
 }
 
 test "a bad number is reported ahead of a frequency that's 0 or too large" {
@@ -116,8 +127,8 @@ test "numbers with frequencies get accurate answers" (shape: Shape, seed: Int, c
 }
 
 test "two running summaries join either way round, and the other is unchanged" {
-  low = one_at_a_time([1e16, 1e16 + 2.0])
-  high = one_at_a_time([1e16 + 2.0, 1e16 + 4.0])
+  low = either_way([1e16, 1e16 + 2.0])
+  high = either_way([1e16 + 2.0, 1e16 + 4.0])
   (first, other) = if each(true, false) { (low, high) } else { (high, low) }
   var joined = copy first
   joined.join(other)
@@ -134,4 +145,73 @@ test "a join can fill a running summary, and no more" {
   expect summary.join(one_at_a_time([1.0])) fails :too_many
   expect summary.join(RunningSummary.new()) succeeds
   expect is_right(summary, Truth.of([largest]).repeated(most))
+}
+
+test "a copy of a running summary is independent of it" {
+  var summary = one_at_a_time([1e15 + 4.0, 1e15 + 7.0])
+  expect_variances(summary, 2.25, 4.5)
+
+  kept = summary
+  summary.add_all([1e15 + 13.0, 1e15 + 16.0])
+  expect summary.mean() == 1e15 + 10.0
+  expect_variances(summary, 22.5, 30.0)
+  expect kept.count == 2
+  expect_variances(kept, 2.25, 4.5)
+}
+
+test "numbers, frequencies, lists and joins can be mixed" {
+  var summary = RunningSummary.new()
+  summary.add(2.0)
+  summary.add(4.0, frequency: 3)
+  summary.add(5.0, frequency: 2)
+  summary.add_all([7.0, 9.0])
+  expect summary.count == 8 and summary.total() == 40.0 and summary.mean() == 5.0
+  expect_variances(summary, 4.0, 32.0 / 7.0)
+
+  summary.join(summary)
+  expect summary.count == 16 and summary.total() == 80.0 and summary.mean() == 5.0
+  expect_variances(summary, 4.0, 64.0 / 15.0)
+}
+
+test "a running summary carries on after a refusal as if it hadn't happened" {
+  var summary = as_a_list([1.0, 2.0, 3.0])
+  expect summary.add_all([4.0, infinity, F64.nan()]) fails :infinite(4)
+  expect summary.add(F64.nan(), frequency: 0) fails :not_a_number(3)
+  expect summary.count == 3 and summary.total() == 6.0
+
+  summary.add(6.0)
+  expect summary.mean() == 3.0
+  expect_variances(summary, 3.5, 14.0 / 3.0)
+}
+
+test "a long list is refused whole for a bad number at its end" {
+  var summary = as_a_list([1.0, 2.0, 3.0])
+  expect summary.add_all(List.filled(40_000, 1.0) + [F64.nan()]) fails :not_a_number(40_003)
+  expect is_right(summary, Truth.of([1.0, 2.0, 3.0]))
+}
+
+test "a running summary holds 10^12 numbers, and a bad one is reported ahead of too many" {
+  var summary = RunningSummary.new()
+  summary.add(0.1, frequency: most - 1)
+  expect summary.add_all([0.1, 0.1]) fails :too_many
+  expect summary.add_all([0.1, F64.nan()]) fails :not_a_number(most)
+
+  if each(true, false) { summary.add(0.1) } else { summary.add_all([0.1]) }
+  expect summary.count == most and summary.mean() == 0.1
+  expect_variances(summary, 0.0, 0.0)
+  expect summary.add(5.0, frequency: 0) succeeds
+  expect summary.add_all([]) succeeds
+  expect summary.join(summary) fails :too_many
+  expect is_right(summary, Truth.of([0.1]).repeated(most))
+}
+
+test "copies of a number have it as their mean, and no variance, however they come" (drawn: F64) {
+  number = each(drawn, largest, -largest, 1e308 / 3.0, 0.1, F64.smallest_normal() * 1.1, 5e-324)
+  if not number.is_finite() { return }
+
+  var summary = as_a_list(List.filled(each(1, 3, 49), number))
+  summary.add(number, frequency: 123_456_789_012)
+  summary.join(as_a_list(List.filled(7, number)))
+  expect summary.mean() == number
+  expect_variances(summary, 0.0, 0.0)
 }
