@@ -257,7 +257,8 @@ fn answers_in_full(numbers: [F64]) -> Answers fails Problem {
 
 // A sum that overflows is done again with its terms scaled down by this. Scaling by a power of two
 // only rounds the very smallest numbers, by far less than the error bound of a sum that's so large.
-const shrink = 1.0.ldexp(-64)
+const shrink = 1.0.ldexp(-shrink_bits)
+const shrink_bits = 64
 
 // The scaled sum has to fit however long the list is, with room to spare for `two_sum`'s steps.
 // Otherwise a mean could be a NaN, on a list that's too long for any test.

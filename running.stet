@@ -2,20 +2,37 @@
 //
 // It keeps their count n, their sum S and the sum Q of their squares. The variance is then
 // (nQ - S²) / n², which is the textbook formula that loses its digits when S and Q are rounded.
-// Here they never are, so no error builds up, and only an answer can overflow.
+// Here they never are, so no error builds up, and only an answer can overflow. A list is first
+// boiled down to a few floats, for speed, and `add_block` says what that can lose.
 
 part of careful_sums
 
 const max_count = 1_000_000_000_000
+
+// A list goes in this many numbers at a time. A block stays in the cache for its second pass, and
+// `add_block`'s error bound needs it to be short.
+const block_size = 16_384
+
+// A block of n numbers adds n + 4 terms to the squares.
+const max_terms_per_number = 5
 
 // How many copies of a number there are.
 pub type Frequency = Int where it >= 0
 
 // Its answers have the same error bounds and problems as a Summary's, for all that has gone in. A
 // step that fails changes nothing, and a copy is independent of its original.
-pub type RunningSummary { pub readonly count: Size, sum: WideSum, squares: WideSum }
+pub type RunningSummary {
+  pub readonly count: Size,
+  sum: WideSum,
+  squares: WideSum,
+
+  // Some block's squared deviations came to over 2^1150, and were left out of `squares`. More
+  // numbers can't lower that sum, and no count is large enough to bring a variance in range.
+  is_too_spread: Bool = false,
+}
   claim @count <= max_count
-  claim @sum.terms <= @count and @squares.terms <= @count
+  claim @sum.terms <= max_terms_per_number * @count
+  claim @squares.terms <= max_terms_per_number * @count
 
 pub fn RunningSummary.new() -> RunningSummary {
   claim result.count == 0
@@ -63,13 +80,53 @@ pub fn RunningSummary.add_all(edit self, numbers: [F64]) fails Problem {
 
   claim if succeeds { @count == held + numbers.size } else { identical(self, old self) }
 
-  if numbers.find_where(number => not number.is_finite()) is some(index) {
-    fail not_finite(numbers[index], @count + index)
-  }
-
+  if find_not_finite(numbers) is some(index) { fail not_finite(numbers[index], @count + index) }
   @check_room(numbers.size)
 
-  for number in numbers { @add(number) }
+  for block in numbers.chunks(block_size) { @add_block(block) }
+}
+
+simd fn find_not_finite(numbers: [F64]) -> Size? {
+  numbers.find_where(number => not number.is_finite())
+}
+
+// Adds n numbers by the two passes that `summarize` makes. The first finds their sum s, and the
+// float c that's nearest to their mean. The second finds R = Σ(x - c)², and then their squares come
+// to R + 2cs - nc². Those products go in exactly, so the only errors are those of s and R.
+//
+// The total and the mean get just the error of s, as a whole list's do. Let D be the sum of the
+// squared deviations of all the numbers held, of which a variance may lose 8u:
+// - Each square in R is off by at most 3u. No number is nearer to the block's mean than c is, so R
+//   is at most twice the block's own squared deviations, and this costs at most 6uD. Squares that
+//   underflow cost a variance at most 2^-1074.
+// - If the block's numbers are within a factor of two, s is exact. Otherwise their squared
+//   deviations come to at least an eighth of the largest one's square, and the error of s costs at
+//   most 12n√n·u²D. That's under a millionth of uD.
+// - Rounding the variance costs u more.
+fn RunningSummary.add_block(edit self, block: [F64]) fails Problem {
+  require 1 <= block.size <= max_count - @count
+  claim succeeds == are_finite(block)
+  claim if succeeds { @count == old @count + block.size }
+
+  sum = sum_of_numbers(block)
+  center = sum.mean(block.size)
+  deviations = sum_of_squared_deviations(block, Compensated.of(center))
+
+  shift: wide.Shift = if sum.scale == 1.0 { 0 } else { shrink_bits }
+  for part in [sum.scaled.value, sum.scaled.error] {
+    @sum.add_product(part, 1.0, shift: shift)
+    @squares.add_product(part, center, shift: shift + 1)
+  }
+
+  @squares.add_product(-center, center, block.size)
+  if deviations.scaled.is_finite() {
+    @squares.add_product(deviations.scaled.value, deviations.scale)
+    @squares.add_product(deviations.scaled.error, deviations.scale)
+  } else {
+    @is_too_spread = true
+  }
+
+  @count += block.size
 }
 
 // Adds all the numbers that another running summary holds.
@@ -85,6 +142,7 @@ pub fn RunningSummary.join(edit self, other: RunningSummary) fails Problem {
 
   @sum.join(other.sum)
   @squares.join(other.squares)
+  @is_too_spread = @is_too_spread or other.is_too_spread
   @count += other.count
 }
 
@@ -137,6 +195,8 @@ pub fn RunningSummary.sample_variance(self) -> F64 fails Problem {
 // Returns (nQ - S²) / (n * divisor). S² has twice the fraction bits, so the rest are shifted to
 // match.
 fn RunningSummary.variance(self, divisor: Size) -> F64 fails Problem {
+  if @is_too_spread { fail :overflow }
+
   sum = @sum.units()
   spread = @squares.units().mul_int(@count).shl(wide.fraction_bits).sub(sum.mul(sum))
   denominator = one().mul_int(@count).mul_int(divisor).shl(wide.fraction_bits)

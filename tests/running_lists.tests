@@ -1,0 +1,97 @@
+// A list is the one step that rounds, so these try it on the lists that are hardest for it.
+
+import careful_sums { RunningSummary }
+import ./running_checks { is_right }
+import ./samples { Shape }
+import ./truth { Truth }
+
+const largest = F64.max_value()
+
+// These are where a number, a sum or a square overflows or underflows.
+const extremes = [0.0, 5e-324, 2.3e-308, 1.6e-162, 1.0, 1.3e154, 1e170, 1e292, largest]
+
+fn summary_of(numbers: [F64]) -> RunningSummary {
+  var summary = RunningSummary.new()
+  summary.add_all(numbers)
+  summary
+}
+
+test "a list is accurate at both sides of a block's end" (shape: Shape, seed: Int) {
+  distinct_numbers = samples.make(shape, 128, seed).sorted()
+  extra = distinct_numbers[..each(0, 1, 127)]
+  copies = each(127, 128, 300)
+  numbers = distinct_numbers.flat_map(number => List.filled(copies, number)) + extra
+  truth = Truth.of(distinct_numbers).repeated(copies).plus(Truth.of(extra))
+  expect is_right(summary_of(numbers), truth)
+}
+
+test "each mix of extreme numbers is accurate, even after the most that could bring it in range" {
+  mix = [each(extremes), each(extremes) * each(1.0, -1.0), each(0.1, largest)]
+  copies = each(1, 11)
+  var summary = summary_of(mix.flat_map(number => List.filled(copies, number)))
+  truth = Truth.of(mix).repeated(copies)
+  expect is_right(summary, truth)
+
+  more = 1_000_000_000_000 - summary.count
+  summary.add(mix[0], more)
+  expect is_right(summary, truth.plus(Truth.of(mix[..1]).repeated(more)))
+}
+
+test "a list whose squares overflow has a variance again if the count allows" {
+  // With 10^12 numbers, the limit is near 9.5e159. The scaled squares overflow near 1.7e173.
+  number = each(1e155, 9e159, 1e160, 1.7e173, 1.8e173, largest)
+  var summary = RunningSummary.new()
+  summary.join(summary_of([number, -number]))
+  summary.add(0.0, frequency: 999_999_999_998)
+  expect is_right(
+    summary,
+    Truth.of([number, -number]).plus(Truth.of([0.0]).repeated(999_999_999_998)),
+  )
+}
+
+test "a list whose total overflows keeps its correction" {
+  var summary = summary_of([largest, largest, 0.1])
+  expect summary.total() fails :overflow
+
+  summary.add(-largest, frequency: 2)
+  expect summary.total() == 0.1
+}
+
+test "a list that overflows on the way is accurate" (pairs: u8, seed: Int) {
+  numbers = samples.overflowing(pairs, each(0.0, 5e-324, 1e290, -largest / 3.0), seed)
+  expect is_right(summary_of(numbers), Truth.of(numbers))
+}
+
+test "lists whose squares underflow are accurate, and never give a negative variance" (
+  shape: Shape,
+  seed: Int,
+  more: u8,
+) {
+  made = samples.make(shape, Int(more) + 2, seed)
+  (_, exponent) = made[0].frexp()
+  target = each(-460, -484, -512, -525, -538, -541)
+  numbers = made.map(number => number.ldexp(target - exponent))
+  var summary = RunningSummary.new()
+  for list in numbers.chunks(each(2, 100)) { summary.add_all(list) }
+  expect is_right(summary, Truth.of(numbers))
+}
+
+test "a list's rounded squares aren't magnified by many copies of its mean" (seed: Int, more: u8) {
+  numbers = samples.make(each(Shape.clustered, :positive), Int(more) + 2, seed)
+  var summary = summary_of(numbers)
+  center = summary.mean()
+  summary.add(center, frequency: 999_999_999_000)
+  expect is_right(summary, Truth.of(numbers).plus(Truth.of([center]).repeated(999_999_999_000)))
+}
+
+test "the most numbers can come from lists of one" {
+  var summary = summary_of([-largest / 3.0])
+  var doubled = copy summary
+  for bit in 0..40 {
+    if ((999_999_999_999 >> bit) & 1) == 1 { summary.join(doubled) }
+    if bit < 39 { doubled.join(doubled) }
+  }
+
+  expect is_right(summary, Truth.of([-largest / 3.0]).repeated(1_000_000_000_000))
+  expect summary.sample_variance().bits() == 0
+}
