@@ -87,6 +87,8 @@ pub fn RunningSummary.add_all(edit self, numbers: [F64]) fails Problem {
 }
 
 simd fn find_not_finite(numbers: [F64]) -> Size? {
+  claim if result is some(index) { is_first_bad(numbers, index) } else { are_finite(numbers) }
+
   numbers.find_where(number => not number.is_finite())
 }
 
@@ -113,7 +115,9 @@ fn RunningSummary.add_block(edit self, block: [F64]) fails Problem {
   deviations = sum_of_squared_deviations(block, Compensated.of(center))
 
   shift: wide.Shift = if sum.scale == 1.0 { 0 } else { shrink_bits }
-  for part in [sum.scaled.value, sum.scaled.error] {
+  for done, part in [sum.scaled.value, sum.scaled.error] {
+    invariant @sum.terms == old @sum.terms + done and @squares.terms == old @squares.terms + done
+
     @sum.add_product(part, 1.0, shift: shift)
     @squares.add_product(part, center, shift: shift + 1)
   }

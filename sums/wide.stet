@@ -40,6 +40,7 @@ pub inline fn WideSum.add_product(
   shift: Shift = 0,
 ) {
   require @terms + copies <= max_terms
+  claim @terms == old @terms + copies
 
   left = Binary.of(a)
   right = Binary.of(b)
@@ -51,6 +52,15 @@ pub inline fn WideSum.add_product(
 }
 
 inline fn add_digits(edit limbs: [i128; limb_count], digits: i128, position: Int, copies: Int) {
+  spec at = position / limb_spacing
+
+  proved require 0 <= position <= max_position and 0 <= copies <= max_terms
+  proved require -(1 << digit_bits) <= digits <= 1 << digit_bits
+  proved require -max_terms * max_step <= limbs[at] - copies * max_step
+  proved require limbs[at] + copies * max_step <= max_terms * max_step
+  claim -copies * max_step <= limbs[at] - (old limbs)[at] <= copies * max_step
+  claim every index in 0..limb_count { index == at or limbs[index] == (old limbs)[index] }
+
   limbs[position / limb_spacing] += digits * (1 << (position % limb_spacing)) * copies
 }
 
