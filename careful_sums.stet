@@ -16,7 +16,7 @@ import ./sums/compensated { Compensated, are_finite }
 import ./sums/lanes
 import ./sums/moderate
 import ./sums/shortcut { Answers }
-import ./sums/wide { WideSum }
+import ./sums/wide { WideSum, quanta }
 
 // Why there's no answer. If several numbers aren't finite, it's about the first of them.
 pub type Problem =

@@ -35,7 +35,7 @@ pub type RunningSummary {
   claim @squares.terms <= max_terms_per_number * @count
 
 pub fn RunningSummary.new() -> RunningSummary {
-  claim result.count == 0
+  claim result.count == 0 and result.sum.value() == 0 and result.squares.value() == 0
 
   RunningSummary { count: 0, sum: WideSum.new(), squares: WideSum.new() }
 }
@@ -53,6 +53,13 @@ pub fn RunningSummary.add(edit self, number: F64, frequency: Frequency = 1) fail
   }
 
   claim if succeeds { @count == held + frequency } else { identical(self, old self) }
+
+  // Nothing is rounded.
+  claim if succeeds {
+    @sum.value() == (old @sum).value() + frequency * quanta(number) * quanta(1.0)
+      and @squares.value() == (old @squares).value() + frequency * quanta(number) * quanta(number)
+      and @is_too_spread == old @is_too_spread
+  }
 
   if not number.is_finite() { fail not_finite(number, @count) }
   @check_room(frequency)
@@ -141,6 +148,11 @@ pub fn RunningSummary.join(edit self, other: RunningSummary) fails Problem {
   claim never allocates
   claim if joined_count <= 1_000_000_000_000 { succeeds } else { fails :too_many }
   claim if succeeds { @count == joined_count } else { identical(self, old self) }
+  claim if succeeds {
+    @sum.value() == (old @sum).value() + other.sum.value()
+      and @squares.value() == (old @squares).value() + other.squares.value()
+      and @is_too_spread == (old @is_too_spread or other.is_too_spread)
+  }
 
   @check_room(other.count)
 
