@@ -109,7 +109,6 @@ pub fn WideSum.units(self) -> Integer {
   for index, limb in @limbs {
     invariant units.value() == value_of(@limbs[..index])
 
-    proof one_more_limb(@limbs, index)
     proof same_power(index * limb_spacing)
     if limb != 0 {
       units = units.add(Integer.from_i128(limb).shl(index * limb_spacing))
@@ -146,11 +145,7 @@ proof fn one_limb_changed(before: [i128], after: [i128], at: Int) {
     == value_of(before) + (after[at] - before[at]) * Int(2).power(limb_spacing * at)
 
   last = before.size - 1
-  if at < last {
-    one_limb_changed(before[..last], after[..last], at)
-  } else {
-    prove before[..last] == after[..last]
-  }
+  if at < last { one_limb_changed(before[..last], after[..last], at) }
 }
 
 proof fn limbs_added(a: [i128], b: [i128], both: [i128]) {
@@ -174,12 +169,6 @@ proof fn splitting(left: Binary, right: Binary, shift: Shift, copies: Int) {
   power_of_sum(2, position, digit_bits)
   power_of_sum(2, left.exponent + right.exponent, shift)
   power_of_sum(2, left.exponent, right.exponent)
-}
-
-proof fn one_more_limb(limbs: [i128], at: Int) {
-  require 0 <= at < limbs.size
-  claim value_of(limbs[..at + 1])
-    == value_of(limbs[..at]) + limbs[at] * Int(2).power(at * limb_spacing)
 }
 
 // The package `big` has its own definition of a power.
