@@ -95,3 +95,21 @@ test "the most numbers can come from lists of one" {
   expect is_right(summary, Truth.of([-largest / 3.0]).repeated(1_000_000_000_000))
   expect summary.sample_variance().bits() == 0
 }
+
+// The expected value is just what one machine gave. Other processors, JavaScript and Wasm have to
+// agree with it.
+test "the same lists give the same bits everywhere" {
+  var digest = u64(0)
+  for shape in Shape.all {
+    numbers = samples.make(shape, 40_000, 1)
+    for size in [7, 100, 1_000, 40_000] {
+      var summary = RunningSummary.new()
+      for list in numbers.chunks(size) { summary.add_all(list) }
+      for answer in [summary.total(), summary.mean(), summary.sample_variance()] {
+        digest = digest *% 31 +% answer.bits()
+      }
+    }
+  }
+
+  expect digest == 10_981_014_945_255_940_322
+}
