@@ -57,6 +57,15 @@ test "a list whose total overflows keeps its correction" {
   expect summary.total() == 0.1
 }
 
+test "a list's squares keep their correction" {
+  // The squares come to 2 and three quarters of its last bit. One of those quarters is the list's.
+  small = 1.0.ldexp(-27)
+  var summary = summary_of([1.0, -1.0, small, -small])
+  summary.add(small, frequency: 2)
+  summary.add(-small, frequency: 2)
+  expect summary.population_variance() == 0.25.nextafter(1.0)
+}
+
 test "a list that overflows on the way is accurate" (pairs: u8, seed: Int) {
   numbers = samples.overflowing(pairs, each(0.0, 5e-324, 1e290, -largest / 3.0), seed)
   expect is_right(summary_of(numbers), Truth.of(numbers))
