@@ -291,9 +291,10 @@ fn unless_overflowed(answer: F64) -> F64 fails Problem {
   answer
 }
 
-// No calculation here should give a negative variance, and each has a tested claim that it doesn't.
-// The prover can't follow their corrections, so this floor is what makes it certain. It can only
-// move an answer toward the true one.
+// No whole list should give a negative variance, and each calculation has a tested claim that it
+// doesn't. The prover can't follow their corrections, so this floor is what makes it certain. A
+// running summary also needs it where a list's squares underflow. It can only move an answer toward
+// the true one.
 fn as_variance(answer: F64) -> F64 fails Problem {
   if unless_overflowed(answer) > 0.0 { answer } else { 0.0 }
 }
