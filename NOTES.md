@@ -1,12 +1,17 @@
 # Notes
 
+## Open questions
+- Should `:only_one` be reworded? It prints as "a sample variance needs at least two numbers", even
+  for a sample standard deviation. It's unchanged, since apps may show or compare that sentence.
+
 ## Rules that must always hold
 1. My total is within the documented bound of the true sum, however much the numbers cancel and
    whatever their order. A plain compensated loop's total is within its documented bound too, unless
    its running total overflows.
-2. My mean and variance are within their documented bounds, even if the numbers are huge and close
-   together.
-3. A variance is never negative, and it's exactly 0 if all my numbers are the same.
+2. My mean, variance and standard deviation are within their documented bounds, even if the numbers
+   are huge and close together.
+3. A variance or a standard deviation is never negative or negative zero, and it's exactly 0 if all
+   my numbers are the same.
 4. An answer is always a finite number. If there's none, I'm told why, and which number was at fault.
 5. I'm only told of an overflow if the answer itself is too large, and not just a step on the way.
 6. No list of numbers crashes or hangs my app.
@@ -14,6 +19,7 @@
 8. However my numbers are split up, ordered and joined, a running summary's answers are within the
    documented bounds of the true ones.
 9. A step that's refused leaves my running summary exactly as it was.
+10. Every total, mean and variance that I get today stays the same, to the last bit.
 
 ## Other rules
 - The same list gives the same bits by each call that takes a whole list, on any processor and any
@@ -21,7 +27,10 @@
   bits on any processor.
 - Only the `parallel_` calls use threads.
 - The mean of copies of a number is exactly that number.
-- A total or a variance of zero is never negative zero. A negative mean that rounds to zero may be.
+- A total of zero is never negative zero. A negative mean that rounds to zero may be.
+- A standard deviation is the root of the true variance, and not of the rounded one. So it keeps its
+  digits where the variance overflows or rounds to zero.
+- Getting a standard deviation takes about as long as getting a variance.
 - A running summary holds at most 10^12 numbers. A step that would pass that is refused as too many,
   unless it has a NaN or an infinity, which is reported instead.
 - A running summary refuses a NaN or an infinity even with a frequency of 0. Its index is the count
