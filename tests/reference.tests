@@ -54,6 +54,13 @@ test "so do lists that overflow on the way" (pairs: u8, seed: Int) {
   expect_same_answers(samples.overflowing(Int(pairs) + 1, each(0.0, 1e290), seed))
 }
 
+test "so do lists of every magnitude, where squares underflow or overflow" {
+  shape = each(Shape.all)
+  for exponent in -1074..=1024 {
+    expect_same_answers(samples.scaled(shape, 2 + exponent.floor_mod(19), exponent, exponent))
+  }
+}
+
 test "so do prices, whose sums often fall halfway between two floats" (seed: Int) {
   var rng = random.new(seed)
   for count in 2..40 {

@@ -122,3 +122,23 @@ test "the same lists give the same bits everywhere" {
 
   expect digest == 10_981_014_945_255_940_322
 }
+
+// The expected value is what the package gave before it had standard deviations. A variance has to
+// keep those bits even where a list's squares underflow, and a more careful sum would change them.
+test "lists of every magnitude keep their bits" {
+  var digest = u64(0)
+  for shape in Shape.all {
+    for exponent in -1074..=1024 by 3 {
+      var summary = RunningSummary.new()
+      for list in samples.scaled(shape, 20, exponent, exponent).chunks(7) { summary.add_all(list) }
+      total = summary.total() catch :overflow { F64.infinity() }
+      population = summary.population_variance() catch :overflow { F64.infinity() }
+      sample = summary.sample_variance() catch :overflow { F64.infinity() }
+      for answer in [total, summary.mean(), population, sample] {
+        digest = digest *% 31 +% answer.bits()
+      }
+    }
+  }
+
+  expect digest == 12_550_344_847_986_067_489
+}

@@ -42,6 +42,13 @@ pub fn make(shape: Shape, count: Size, seed: Int) -> List<F64> {
   numbers
 }
 
+// Returns a list of this shape, scaled so that its largest magnitude is just below 2^exponent.
+pub fn scaled(shape: Shape, count: Size, seed: Int, exponent: Int) -> List<F64> {
+  numbers = make(shape, count, seed)
+  (_, present) = (numbers.map(number => number.abs()).max() else 0.0).frexp()
+  numbers.map(number => number.ldexp(exponent - present))
+}
+
 // Returns a number with a random sign and random digits, whose exponent is from low to high.
 fn with_exponent(edit rng: random.Rng, low: Int, high: Int) -> F64 {
   magnitude = (1.0 + rng.float()).ldexp(rng.between(low, high))
