@@ -1,4 +1,5 @@
-// Accurate totals, means and variances of long lists of floats, by compensated summation.
+// Accurate totals, means, variances and standard deviations of long lists of floats, by compensated
+// summation.
 //
 // An answer is always finite. Where there's no such answer, the call fails with a Problem.
 //
@@ -20,8 +21,8 @@ import ./sums/wide { WideSum, quanta }
 
 // Why there's no answer. If several numbers aren't finite, it's about the first of them.
 pub type Problem =
-  | empty               // A mean or a variance needs some numbers.
-  | only_one            // A sample variance needs at least two.
+  | empty               // Every answer but a total needs some numbers.
+  | only_one            // A sample's variance or standard deviation needs at least two.
   | not_a_number(Size)  // The number at this index is a NaN.
   | infinite(Size)      // The number at this index is an infinity.
   | overflow            // The answer is too large for an F64.
@@ -64,8 +65,8 @@ spec fn are_moderate(numbers: [F64]) -> Bool {
   numbers.size <= 1_000_000_000_000 and every number in numbers { number.abs() <= 1e25 }
 }
 
-// A variance is finite, and is never negative or negative zero.
-spec fn is_variance(answer: F64) -> Bool {
+// A variance or a standard deviation is finite, and is never negative or negative zero.
+spec fn is_spread(answer: F64) -> Bool {
   answer.is_finite() and (answer > 0.0 or identical(answer, 0.0))
 }
 
@@ -104,7 +105,7 @@ pub fn population_variance(numbers: [F64]) -> F64 fails Problem {
   claim never allocates
   claim if fails Problem(problem) { has_problem(numbers, problem) }
   claim if not are_finite(numbers) { fails }
-  claim if succeeds { is_variance(result) }
+  claim if succeeds { is_spread(result) }
   claim if numbers.is_empty() { fails :empty }
 
   summarize(numbers).population_variance()
@@ -116,11 +117,37 @@ pub fn sample_variance(numbers: [F64]) -> F64 fails Problem {
   claim never allocates
   claim if fails Problem(problem) { has_problem(numbers, problem) }
   claim if not are_finite(numbers) { fails }
-  claim if succeeds { is_variance(result) }
+  claim if succeeds { is_spread(result) }
   claim if numbers.is_empty() { fails :empty }
   claim if numbers.size == 1 and are_finite(numbers) { fails :only_one }
 
   summarize(numbers).sample_variance()
+}
+
+// Returns the square root of the population variance. If the true root is σ, the result is within
+// 5uσ + 2^-1073 of it.
+pub fn population_standard_deviation(numbers: [F64]) -> F64 fails Problem {
+  claim terminates
+  claim never allocates
+  claim if fails Problem(problem) { has_problem(numbers, problem) }
+  claim if not are_finite(numbers) { fails }
+  claim if succeeds { is_spread(result) }
+  claim if numbers.is_empty() { fails :empty }
+
+  summarize(numbers).population_standard_deviation()
+}
+
+// Like `population_standard_deviation`, but of the sample variance.
+pub fn sample_standard_deviation(numbers: [F64]) -> F64 fails Problem {
+  claim terminates
+  claim never allocates
+  claim if fails Problem(problem) { has_problem(numbers, problem) }
+  claim if not are_finite(numbers) { fails }
+  claim if succeeds { is_spread(result) }
+  claim if numbers.is_empty() { fails :empty }
+  claim if numbers.size == 1 and are_finite(numbers) { fails :only_one }
+
+  summarize(numbers).sample_standard_deviation()
 }
 
 // All the answers for one list. Each method returns or fails just as the function of that name
@@ -170,11 +197,11 @@ pub fn Summary.population_variance(self) -> F64 fails Problem {
     if variance.is_finite() { succeeds } else { fails :overflow }
   }
 
-  claim if succeeds { is_variance(result) }
+  claim if succeeds { is_spread(result) }
   claim if succeeds and variance >= 0.0 { result == variance }
 
   if @count == 0 { fail :empty }
-  as_variance(@answers.population_variance)
+  as_spread(@answers.population_variance)
 }
 
 pub fn Summary.sample_variance(self) -> F64 fails Problem {
@@ -188,12 +215,38 @@ pub fn Summary.sample_variance(self) -> F64 fails Problem {
     if variance.is_finite() { succeeds } else { fails :overflow }
   }
 
-  claim if succeeds { is_variance(result) }
+  claim if succeeds { is_spread(result) }
   claim if succeeds and variance >= 0.0 { result == variance }
 
   if @count == 0 { fail :empty }
   if @count == 1 { fail :only_one }
-  as_variance(@answers.sample_variance)
+  as_spread(@answers.sample_variance)
+}
+
+pub fn Summary.population_standard_deviation(self) -> F64 fails Problem {
+  claim terminates
+  claim never allocates
+  claim if @count == 0 { fails :empty }
+  claim if @count > 0 {
+    if succeeds { is_spread(result) } else { fails :overflow }
+  }
+
+  if @count == 0 { fail :empty }
+  as_spread(@answers.population_variance.sqrt())
+}
+
+pub fn Summary.sample_standard_deviation(self) -> F64 fails Problem {
+  claim terminates
+  claim never allocates
+  claim if @count == 0 { fails :empty }
+  claim if @count == 1 { fails :only_one }
+  claim if @count > 1 {
+    if succeeds { is_spread(result) } else { fails :overflow }
+  }
+
+  if @count == 0 { fail :empty }
+  if @count == 1 { fail :only_one }
+  as_spread(@answers.sample_variance.sqrt())
 }
 
 // A shorter list takes about as long as waking the other cores does.
@@ -295,7 +348,7 @@ fn unless_overflowed(answer: F64) -> F64 fails Problem {
 // doesn't. The prover can't follow their corrections, so this floor is what makes it certain. A
 // running summary also needs it where a list's squares underflow. It can only move an answer toward
 // the true one.
-fn as_variance(answer: F64) -> F64 fails Problem {
+fn as_spread(answer: F64) -> F64 fails Problem {
   if unless_overflowed(answer) > 0.0 { answer } else { 0.0 }
 }
 

@@ -25,9 +25,9 @@ test "so does each mix of extreme numbers" {
 
 test "the floor under a variance changes no true one, and hides no overflow" {
   variance = each(0.0, 5e-324, 2.5, largest)
-  expect as_variance(variance).bits() == variance.bits()
-  expect as_variance(each(-0.0, -5e-324)).bits() == 0
-  expect as_variance(each(F64.infinity(), -F64.infinity(), F64.nan())) fails :overflow
+  expect as_spread(variance).bits() == variance.bits()
+  expect as_spread(each(-0.0, -5e-324)).bits() == 0
+  expect as_spread(each(F64.infinity(), -F64.infinity(), F64.nan())) fails :overflow
 }
 
 fn repeated(numbers: [F64], copies: Size) -> List<F64> {

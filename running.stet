@@ -188,7 +188,7 @@ pub fn RunningSummary.population_variance(self) -> F64 fails Problem {
   claim terminates
   claim if @count == 0 { fails :empty }
   claim if @count > 0 {
-    if succeeds { is_variance(result) } else { fails :overflow }
+    if succeeds { is_spread(result) } else { fails :overflow }
   }
 
   if @count == 0 { fail :empty }
@@ -200,7 +200,7 @@ pub fn RunningSummary.sample_variance(self) -> F64 fails Problem {
   claim if @count == 0 { fails :empty }
   claim if @count == 1 { fails :only_one }
   claim if @count > 1 {
-    if succeeds { is_variance(result) } else { fails :overflow }
+    if succeeds { is_spread(result) } else { fails :overflow }
   }
 
   if @count == 0 { fail :empty }
@@ -216,7 +216,7 @@ fn RunningSummary.variance(self, divisor: Size) -> F64 fails Problem {
   sum = @sum.units()
   spread = @squares.units().mul_int(@count).shl(wide.fraction_bits).sub(sum.mul(sum))
   denominator = one().mul_int(@count).mul_int(divisor).shl(wide.fraction_bits)
-  as_variance(rounded_quotient(spread, denominator))
+  as_spread(rounded_quotient(spread, denominator))
 }
 
 // Returns 1 in a WideSum's units.

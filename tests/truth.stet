@@ -56,10 +56,33 @@ pub fn Truth.allows_mean(self, mean: F64) -> Bool {
 
 // The bound is 8uV + 2^-1073. The divisor is n for a population, and n - 1 for a sample.
 pub fn Truth.allows_variance(self, variance: F64?, divisor: Int) -> Bool {
-  // With no rounding, the textbook shortcut is safe, and it's independent of the package's method.
-  truth = @squares.minus(@sum.times(@sum).over(@count)).over(divisor)
+  truth = @variance(divisor)
   is_within(variance, truth, times_u(8, truth).plus(Exact.of(1e-323)))
 }
+
+// The bound is 5uσ + 2^-1073. A root isn't a fraction, so this compares the squares of both sides.
+// Numbers that are all the same have to give exactly 0, and no answer may have a minus sign.
+pub fn Truth.allows_standard_deviation(self, answer: F64?, divisor: Int) -> Bool {
+  variance = @variance(divisor)
+  one = Exact.of_int(1)
+  least = variance.times(square(one.minus(times_u(5, one))))
+  most = variance.times(square(one.plus(times_u(5, one))))
+
+  value = answer else return not most.is_at_most(square(Exact.of(F64.max_value())))
+  if not value.is_finite() or value.bits() != value.abs().bits() { return false }
+  if variance.equals(Exact.of_int(0)) { return value == 0.0 }
+
+  slack = 1e-323
+  least.is_at_most(square(Exact.of(value).plus(Exact.of(slack))))
+    and (value <= slack or square(Exact.of(value).minus(Exact.of(slack))).is_at_most(most))
+}
+
+// With no rounding, the textbook shortcut is safe, and it's independent of the package's method.
+fn Truth.variance(self, divisor: Int) -> Exact {
+  @squares.minus(@sum.times(@sum).over(@count)).over(divisor)
+}
+
+fn square(x: Exact) -> Exact { x.times(x) }
 
 // Returns factor * u²A.
 fn Truth.second_order(self, factor: Int) -> Exact { times_u(factor, times_u(1, @magnitudes)) }
