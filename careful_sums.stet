@@ -16,6 +16,7 @@ import big { Integer }
 import ./sums/compensated { Compensated, are_finite }
 import ./sums/lanes
 import ./sums/moderate
+import ./sums/rescaled { Rescaled, zoom, zoom_bits }
 import ./sums/shortcut { Answers }
 import ./sums/wide { WideSum, quanta }
 
@@ -124,8 +125,8 @@ pub fn sample_variance(numbers: [F64]) -> F64 fails Problem {
   summarize(numbers).sample_variance()
 }
 
-// Returns the square root of the population variance. If the true root is σ, the result is within
-// 5uσ + 2^-1073 of it.
+// Returns the square root of the population variance, even if that variance is too large or too
+// small for an F64. If the true root is σ, the result is within 5uσ + 2^-1073 of it.
 pub fn population_standard_deviation(numbers: [F64]) -> F64 fails Problem {
   claim terminates
   claim never allocates
@@ -232,7 +233,7 @@ pub fn Summary.population_standard_deviation(self) -> F64 fails Problem {
   }
 
   if @count == 0 { fail :empty }
-  as_spread(@answers.population_variance.sqrt())
+  @standard_deviation(@answers.population_variance, @count)
 }
 
 pub fn Summary.sample_standard_deviation(self) -> F64 fails Problem {
@@ -246,7 +247,13 @@ pub fn Summary.sample_standard_deviation(self) -> F64 fails Problem {
 
   if @count == 0 { fail :empty }
   if @count == 1 { fail :only_one }
-  as_spread(@answers.sample_variance.sqrt())
+  @standard_deviation(@answers.sample_variance, @count - 1)
+}
+
+// A root halves the variance's relative error, to under 4u, and its own rounding adds u. A center
+// may also be off by 2^-1075 through underflow, which moves the root by at most √2 times that.
+fn Summary.standard_deviation(self, variance: F64, divisor: Size) -> F64 fails Problem {
+  as_spread(@answers.rescaled?.root(divisor) else variance.sqrt())
 }
 
 // A shorter list takes about as long as waking the other cores does.
@@ -295,7 +302,7 @@ fn answers_in_full(numbers: [F64]) -> Answers fails Problem {
   if numbers.is_empty() { return Answers {} }
 
   center = sum.divided_by(numbers.size)
-  squares = sum_of_squared_deviations(numbers, center)
+  Squares { sum: squares, rescaled } = squared_deviations(numbers, center)
   Answers {
     total: sum.rounded(),
     mean: center.value,
@@ -305,6 +312,7 @@ fn answers_in_full(numbers: [F64]) -> Answers fails Problem {
     } else {
       0.0
     },
+    rescaled,
   }
 }
 
@@ -371,6 +379,19 @@ fn not_finite(number: F64, index: Size) -> Problem {
   if number.is_nan() { :not_a_number(index) } else { :infinite(index) }
 }
 
+// The variances come from `sum`. So do the standard deviations, unless underflow or overflow has
+// spoiled it, and then there's a `rescaled` sum for them.
+type Squares { sum: Sum, rescaled: Rescaled? = none }
+
+// A square that underflows loses at most 2^-1075, which is only u/16 of this.
+const min_mean_square = 1.0.ldexp(-1018)
+
+// If a magnified sum is below this, the true one is below 2^-1076, and each square rounds to 0.
+const vanishing = 1.0.ldexp(2 * zoom_bits - 1076)
+
+// If a reduced sum is above this, the true one overflows even when it's scaled by `shrink`.
+const boundless = 1.0.ldexp(1025 + 2 * shrink_bits - 2 * zoom_bits)
+
 // The shortcut's `tally_squares` has to round each square just as this does.
 //
 // Nothing is subtracted from these squares, which is why a variance is never negative. Each is off
@@ -378,13 +399,69 @@ fn not_finite(number: F64, index: Size) -> Problem {
 // variance makes that 6u, which leaves 2u of its bound for the errors of order u². One of those is
 // the center's own error, which only adds its square. If the numbers are close together, their sum
 // is exact and that error is tiny, and if they aren't, their variance dwarfs it.
-fn sum_of_squared_deviations(numbers: [F64], center: Compensated) -> Sum {
-  sum = lanes.sum_of(numbers, number => square(deviation(number, center)))
-  if sum.is_finite() { return Sum { scaled: sum } }
+//
+// The sum is at least its first square, so that square says which scale to try first. A pass whose
+// result is then certain is skipped, so that the rescaled sum seldom costs a pass of its own.
+fn squared_deviations(numbers: [F64], center: Compensated) -> Squares {
+  zero = Sum { scaled: Compensated.of(0.0) }
+  first = first_deviation(numbers, center) else return Squares { sum: zero }
+
+  min_sum = F64(numbers.size) * min_mean_square
+  var rescaled: Rescaled? = none
+  if square(first) < min_sum {
+    magnified = magnified_squares(numbers, center)
+    if magnified.value < min_sum * zoom * zoom { rescaled = :magnified(magnified) }
+    if magnified.value < vanishing { return Squares { sum: zero, rescaled } }
+  }
+
+  if square(first).is_finite() {
+    sum = lanes.sum_of(numbers, number => square(deviation(number, center)))
+    if sum.is_finite() { return Squares { sum: Sum { scaled: sum }, rescaled } }
+  }
 
   // If this overflows too, the sum is over 2^1150, and no count could bring the variance in range.
-  scaled = lanes.sum_of(numbers, number => square(deviation(number, center) * shrink))
-  Sum { scaled, scale: 1.0 / square(shrink) }
+  reduced = reduced_squares(numbers, center)
+  scaled = if reduced.value > boundless {
+    Compensated.of(F64.infinity())
+  } else {
+    lanes.sum_of(numbers, number => square(deviation(number, center) * shrink))
+  }
+
+  Squares { sum: Sum { scaled, scale: 1.0 / square(shrink) }, rescaled: :reduced(reduced) }
+}
+
+// Returns the first deviation that isn't 0. It's nearly always the very first, which saves a call.
+inline fn first_deviation(numbers: [F64], center: Compensated) -> F64? {
+  first = deviation(try numbers.first(), center)
+  if first != 0.0 {
+    first
+  } else {
+    deviation(numbers[try find_deviation(numbers, center)], center)
+  }
+}
+
+simd fn find_deviation(numbers: [F64], center: Compensated) -> Size? {
+  numbers.find_where(number => deviation(number, center) != 0.0)
+}
+
+// Multiplying a subnormal number is many times slower, so it's raised to a normal one, and what was
+// added is taken off afterward. All of that is exact.
+fn magnified_squares(numbers: [F64], center: Compensated) -> Compensated {
+  lanes.sum_of(numbers, number => {
+    distance = deviation(number, center).abs()
+    lift = if distance < F64.smallest_normal() { F64.smallest_normal() } else { 0.0 }
+    square((distance + lift) * zoom - lift * zoom)
+  })
+}
+
+// The numbers are reduced before they're subtracted, since even a deviation can overflow. The root
+// of the true sum is over 2^511, so a number below 2^200 can count as 0, which avoids subnormals.
+fn reduced_squares(numbers: [F64], center: Compensated) -> Compensated {
+  reduced_center = center.scaled_by(1.0 / zoom)
+  lanes.sum_of(numbers, number => {
+    kept = if number.abs() < 1.0.ldexp(200) { 0.0 } else { number }
+    square(deviation(kept * (1.0 / zoom), reduced_center))
+  })
 }
 
 // The center's correction matters when the numbers are close together. The mean of two neighboring

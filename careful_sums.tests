@@ -43,4 +43,8 @@ fn expect_right_answers(numbers: [F64]) {
   sample = some(sample_variance(numbers)) catch :overflow { none }
   expect truth.allows_variance(population, numbers.size)
   expect truth.allows_variance(sample, numbers.size - 1)
+
+  sample_root = some(sample_standard_deviation(numbers)) catch :overflow { none }
+  expect truth.allows_standard_deviation(population_standard_deviation(numbers), numbers.size)
+  expect truth.allows_standard_deviation(sample_root, numbers.size - 1)
 }

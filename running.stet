@@ -119,7 +119,7 @@ fn RunningSummary.add_block(edit self, block: [F64]) fails Problem {
 
   sum = sum_of_numbers(block)
   center = sum.mean(block.size)
-  deviations = sum_of_squared_deviations(block, Compensated.of(center))
+  deviations = squared_deviations(block, Compensated.of(center)).sum
 
   shift: wide.Shift = if sum.scale == 1.0 { 0 } else { shrink_bits }
   for done, part in [sum.scaled.value, sum.scaled.error] {

@@ -14,6 +14,7 @@ import parallel
 import ./compensated { are_finite, two_sum }
 import ./estimate { Estimate }
 import ./lanes
+import ./rescaled { Rescaled }
 
 const lane_count = 8
 
@@ -32,6 +33,9 @@ pub data Answers {
   mean: F64 = 0.0,
   population_variance: F64 = 0.0,
   sample_variance: F64 = 0.0,
+
+  // The shortcut never needs this, since its doubt rules out a variance that's tiny or overflows.
+  rescaled: Rescaled? = none,
 }
 
 pub spec fn Answers.has_finite_total_and_mean(self) -> Bool {

@@ -124,3 +124,8 @@ test "so is a list with a number that's huge or isn't finite" {
   numbers[each(0..11)] = each(F64.nan(), F64.infinity(), -F64.infinity(), F64.max_value())
   expect total(numbers) is none and mean(numbers) is none and answers(numbers) is none
 }
+
+test "so is a list whose standard deviations need a rescaled sum" (shape: Shape, seed: Int) {
+  numbers = samples.scaled(shape, 20, seed, each(-1000, -540, -505, 570, 1000))
+  expect answers(numbers) is none and parallel_answers(numbers) is none
+}

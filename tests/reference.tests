@@ -61,6 +61,12 @@ test "so do lists of every magnitude, where squares underflow or overflow" {
   }
 }
 
+test "so do lists whose first deviation is nothing like the others" {
+  first = each(0.0, 5e-324, 1e-160, 1.0, 1e160)
+  other = each(5e-324, 1.5e-162, 1.6e-162, 1e-160, 1.0, 1e154, 1e155, 1e174)
+  expect_same_answers(List.filled(each(1, 400), 0.0) + [first, -first, other, -other])
+}
+
 test "so do prices, whose sums often fall halfway between two floats" (seed: Int) {
   var rng = random.new(seed)
   for count in 2..40 {

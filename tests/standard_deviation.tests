@@ -74,14 +74,39 @@ test "copies of a number have standard deviations of exactly zero" (drawn: F64) 
   expect population.bits() == 0 and sample.map(x => x.bits()) == 0
 }
 
-test "standard deviations are within their bound" (seed: Int, rows: u8, more: u8) {
-  shape = each(Shape.wild, :positive, :canceling, :clustered)
+test "standard deviations are within their bound" (shape: Shape, seed: Int, rows: u8, more: u8) {
   expect_accurate(samples.make(shape, Int(rows) * 16 + Int(more) + 2, seed))
 }
 
 test "so are those of a list that's long enough to share among cores" {
   set_time_limit(120s)
-  short_list = samples.make(each(Shape.wild, :positive, :canceling, :clustered), 301, 1)
+  short_list = samples.scaled(each(Shape.wild, :clustered), 301, 1, each(-1000, -500, 0, 560, 1024))
   numbers = List.filled_by(301_000, i => short_list[i % 301])
   expect_within_bounds(numbers, Truth.of(short_list).repeated(1_000))
+}
+
+test "a standard deviation is found even if its variance overflows or rounds to zero" {
+  number = each(5e-324, 1e-300, 1e-170, 1e-160, 1e155, 1e200, 1e308, largest)
+  expect population_standard_deviation([number, -number]) == number
+  expect by_every_route([number, 0.0, -number]).1 == number
+}
+
+test "a standard deviation only overflows if it's too large itself" {
+  expect by_every_route([largest, -largest]) == (largest, none)
+
+  // The last number's deviation is too large for an F64.
+  expect_accurate(List.filled(each(2, 3, 40), largest) + [-largest])
+}
+
+test "standard deviations are within their bound at every magnitude" {
+  shape = each(Shape.all)
+  for exponent in -1074..=1024 {
+    expect_accurate(samples.scaled(shape, 2 + exponent.floor_mod(19), exponent, exponent))
+  }
+}
+
+test "so are they if the first deviation is nothing like the others" {
+  first = each(0.0, 5e-324, 1e-160, 1.0, 1e160)
+  other = each(5e-324, 1e-170, 1e-160, 1e-154, 1e-150, 1.0, 1e154, 1e160, 1e174, largest)
+  expect_accurate(List.filled(each(1, 40), 0.0) + [first, -first, other, -other])
 }

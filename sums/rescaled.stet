@@ -1,0 +1,22 @@
+// A sum of squared deviations that's too small or too large for an F64, though its root may not be.
+// The standard deviation of 1e-200 and -1e-200 is 1e-200, but their variance rounds to 0.
+
+import ./compensated { Compensated }
+
+// Magnified by this, even 2^-1074 has a square that doesn't underflow. Reduced by it, the widest
+// deviation's square is 2^850, so a list of any length has a sum that doesn't overflow.
+pub const zoom = 1.0.ldexp(zoom_bits)
+pub const zoom_bits = 600
+
+pub type Rescaled =
+  | magnified(Compensated)  // Each deviation was multiplied by `zoom` before it was squared.
+  | reduced(Compensated)    // Each was divided by it.
+
+// Returns the square root of the true sum over the divisor. The scaling is undone last, so that it
+// only underflows or overflows if the answer does.
+pub fn Rescaled.root(self, divisor: Size) -> F64 {
+  match self {
+    :magnified(sum) => sum.divided_by(F64(divisor)).value.sqrt() / zoom
+    :reduced(sum) => sum.divided_by(F64(divisor)).value.sqrt() * zoom
+  }
+}
