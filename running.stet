@@ -208,21 +208,65 @@ pub fn RunningSummary.sample_variance(self) -> F64 fails Problem {
   @variance(@count - 1)
 }
 
-// Returns (nQ - S²) / (n * divisor). S² has twice the fraction bits, so the rest are shifted to
-// match.
+pub fn RunningSummary.population_standard_deviation(self) -> F64 fails Problem {
+  claim terminates
+  claim if @count == 0 { fails :empty }
+  claim if @count > 0 {
+    if succeeds { is_spread(result) } else { fails :overflow }
+  }
+
+  if @count == 0 { fail :empty }
+  @standard_deviation(@count)
+}
+
+pub fn RunningSummary.sample_standard_deviation(self) -> F64 fails Problem {
+  claim terminates
+  claim if @count == 0 { fails :empty }
+  claim if @count == 1 { fails :only_one }
+  claim if @count > 1 {
+    if succeeds { is_spread(result) } else { fails :overflow }
+  }
+
+  if @count == 0 { fail :empty }
+  if @count == 1 { fail :only_one }
+  @standard_deviation(@count - 1)
+}
+
 fn RunningSummary.variance(self, divisor: Size) -> F64 fails Problem {
   if @is_too_spread { fail :overflow }
 
-  sum = @sum.units()
-  spread = @squares.units().mul_int(@count).shl(wide.fraction_bits).sub(sum.mul(sum))
-  denominator = one().mul_int(@count).mul_int(divisor).shl(wide.fraction_bits)
+  (spread, denominator) = @variance_fraction(@squares.units(), divisor)
   as_spread(rounded_quotient(spread, denominator))
+}
+
+// A power of four is taken out of the variance before it's rounded, so that only the root has to
+// fit in an F64. The root halves the variance's 7u, and its own rounding adds u.
+fn RunningSummary.standard_deviation(self, divisor: Size) -> F64 fails Problem {
+  if @is_too_spread { fail :overflow }
+
+  (spread, denominator) = @variance_fraction(@squares.units(), divisor)
+  exponent = (spread.magnitude.bit_length() - denominator.magnitude.bit_length()) / 2
+  near_one = if exponent >= 0 {
+    rounded_quotient(spread, denominator.shl(2 * exponent))
+  } else {
+    rounded_quotient(spread.shl(-2 * exponent), denominator)
+  }
+
+  as_spread(as_spread(near_one).sqrt().ldexp(exponent))
+}
+
+// Returns nQ - S² and n * divisor. S² has twice the fraction bits, so the rest are shifted to
+// match.
+fn RunningSummary.variance_fraction(self, squares: Integer, divisor: Size) -> (Integer, Integer) {
+  sum = @sum.units()
+  spread = squares.mul_int(@count).shl(wide.fraction_bits).sub(sum.mul(sum))
+  (spread, one().mul_int(@count).mul_int(divisor).shl(wide.fraction_bits))
 }
 
 // Returns 1 in a WideSum's units.
 fn one() -> Integer { Integer.from_int(1).shl(wide.fraction_bits) }
 
-// Returns the nearest F64. This is the only time that an answer is rounded.
+// Returns the nearest F64. This is the only time that a total, a mean or a variance is rounded.
 fn rounded_quotient(dividend: Integer, divisor: Integer) -> F64 fails Problem {
   unless_overflowed(dividend.divide_to_float(divisor) else F64.infinity())
 }

@@ -1,0 +1,78 @@
+import careful_sums { RunningSummary }
+import ./samples { Shape }
+import ./truth { Truth }
+
+const largest = F64.max_value()
+
+fn one_at_a_time(numbers: [F64]) -> RunningSummary {
+  var summary = RunningSummary.new()
+  for number in numbers { summary.add(number) }
+  summary
+}
+
+fn as_a_list(numbers: [F64]) -> RunningSummary {
+  var summary = RunningSummary.new()
+  summary.add_all(numbers)
+  summary
+}
+
+fn either_way(numbers: [F64]) -> RunningSummary {
+  if each(true, false) { one_at_a_time(numbers) } else { as_a_list(numbers) }
+}
+
+fn expect_standard_deviations(summary: RunningSummary, population: F64, sample: F64) {
+  expect summary.population_standard_deviation().bits() == population.bits()
+  expect summary.sample_standard_deviation().bits() == sample.bits()
+}
+
+fn expect_accurate(summary: RunningSummary, truth: Truth) {
+  sample = some(summary.sample_standard_deviation()) catch :overflow { none }
+  expect truth.allows_standard_deviation(summary.population_standard_deviation(), truth.count)
+  expect truth.allows_standard_deviation(sample, truth.count - 1)
+}
+
+test "a running standard deviation needs enough numbers" {
+  expect RunningSummary.new().population_standard_deviation() fails :empty
+  expect RunningSummary.new().sample_standard_deviation() fails :empty
+
+  single = either_way([7.0])
+  expect single.population_standard_deviation().bits() == 0
+  expect single.sample_standard_deviation() fails :only_one
+}
+
+test "copies of a number have running standard deviations of exactly zero" {
+  number = each(0.1, -0.0, largest, -1e308 / 3.0, 1e-200, 2.5e-308, 5e-324)
+  expect_standard_deviations(either_way(List.filled(1000, number)), 0.0, 0.0)
+}
+
+test "standard deviations can be asked for before and after a join" {
+  var summary = either_way([1e16, 1e16 + 2.0])
+  expect_standard_deviations(summary, 1.0, 1.4142135623730951)
+
+  summary.join(either_way([1e16 + 2.0, 1e16 + 4.0]))
+  expect_standard_deviations(summary, 1.4142135623730951, 1.632993161855452)
+}
+
+test "standard deviations count each number by its frequency" {
+  var summary = RunningSummary.new()
+  summary.add(0.0, frequency: 500_000_000_000)
+  summary.add(6.0, frequency: 500_000_000_000)
+  expect_standard_deviations(summary, 3.0, 3.0000000000015)
+}
+
+test "running standard deviations are within their bound at every magnitude" {
+  shape = each(Shape.all)
+  for exponent in -1074..=1024 by 3 {
+    numbers = samples.scaled(shape, 2 + exponent.floor_mod(19), exponent, exponent)
+    expect_accurate(one_at_a_time(numbers), Truth.of(numbers))
+  }
+}
+
+test "a running standard deviation only overflows while it's too large itself" {
+  var summary = one_at_a_time([largest, -largest])
+  expect summary.population_standard_deviation() == largest
+  expect summary.sample_standard_deviation() fails :overflow
+
+  summary.add(0.0)
+  expect summary.sample_standard_deviation() == largest
+}
