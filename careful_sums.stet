@@ -16,7 +16,7 @@ import big { Integer }
 import ./sums/compensated { Compensated, are_finite }
 import ./sums/lanes
 import ./sums/moderate
-import ./sums/rescaled { Rescaled, zoom, zoom_bits }
+import ./sums/rescaled { LostSquares, Rescaled, zoom, zoom_bits }
 import ./sums/shortcut { Answers }
 import ./sums/wide { WideSum, quanta }
 

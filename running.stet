@@ -29,6 +29,10 @@ pub type RunningSummary {
   // Some block's squared deviations came to over 2^1150, and were left out of `squares`. More
   // numbers can't lower that sum, and no count is large enough to bring a variance in range.
   is_too_spread: Bool = false,
+
+  // What `squares` lacks because some block's squares underflowed or were left out. Only the
+  // standard deviations add it in, since a variance doesn't need it and has to keep its bits.
+  lost: LostSquares = LostSquares.new(),
 }
   claim @count <= max_count
   claim @sum.terms <= max_terms_per_number * @count
@@ -59,6 +63,7 @@ pub fn RunningSummary.add(edit self, number: F64, frequency: Frequency = 1) fail
     @sum.value() == (old @sum).value() + frequency * quanta(number) * quanta(1.0)
       and @squares.value() == (old @squares).value() + frequency * quanta(number) * quanta(number)
       and @is_too_spread == old @is_too_spread
+      and identical(@lost, old @lost)
   }
 
   if not number.is_finite() { fail not_finite(number, @count) }
@@ -107,7 +112,8 @@ simd fn find_not_finite(numbers: [F64]) -> Size? {
 // squared deviations of all the numbers held, of which a variance may lose 8u:
 // - Each square in R is off by at most 3u. No number is nearer to the block's mean than c is, so R
 //   is at most twice the block's own squared deviations, and this costs at most 6uD. Squares that
-//   underflow cost a variance at most 2^-1074.
+//   underflow cost a variance at most 2^-1074. They cost a standard deviation's D at most uD / 8,
+//   since any greater loss goes into `lost`.
 // - If the block's numbers are within a factor of two, s is exact. Otherwise their squared
 //   deviations come to at least an eighth of the largest one's square, and the error of s costs at
 //   most 12n√n·u²D. That's under a millionth of uD.
@@ -119,7 +125,7 @@ fn RunningSummary.add_block(edit self, block: [F64]) fails Problem {
 
   sum = sum_of_numbers(block)
   center = sum.mean(block.size)
-  deviations = squared_deviations(block, Compensated.of(center)).sum
+  Squares { sum: deviations, rescaled } = squared_deviations(block, Compensated.of(center))
 
   shift: wide.Shift = if sum.scale == 1.0 { 0 } else { shrink_bits }
   for done, part in [sum.scaled.value, sum.scaled.error] {
@@ -133,8 +139,10 @@ fn RunningSummary.add_block(edit self, block: [F64]) fails Problem {
   if deviations.scaled.is_finite() {
     @squares.add_product(deviations.scaled.value, deviations.scale)
     @squares.add_product(deviations.scaled.error, deviations.scale)
+    if rescaled is some(:magnified(whole)) { @lost.add_underflow(whole, kept: deviations.scaled) }
   } else {
     @is_too_spread = true
+    if rescaled is some(:reduced(whole)) { @lost.add_overflow(whole) }
   }
 
   @count += block.size
@@ -159,6 +167,7 @@ pub fn RunningSummary.join(edit self, other: RunningSummary) fails Problem {
   @sum.join(other.sum)
   @squares.join(other.squares)
   @is_too_spread = @is_too_spread or other.is_too_spread
+  @lost.join(other.lost)
   @count += other.count
 }
 
@@ -240,11 +249,9 @@ fn RunningSummary.variance(self, divisor: Size) -> F64 fails Problem {
 }
 
 // A power of four is taken out of the variance before it's rounded, so that only the root has to
-// fit in an F64. The root halves the variance's 7u, and its own rounding adds u.
+// fit in an F64. The root halves that variance's error, to under 4u, and its own rounding adds u.
 fn RunningSummary.standard_deviation(self, divisor: Size) -> F64 fails Problem {
-  if @is_too_spread { fail :overflow }
-
-  (spread, denominator) = @variance_fraction(@squares.units(), divisor)
+  (spread, denominator) = @variance_fraction(@squares.units().add(@lost.units()), divisor)
   exponent = (spread.magnitude.bit_length() - denominator.magnitude.bit_length()) / 2
   near_one = if exponent >= 0 {
     rounded_quotient(spread, denominator.shl(2 * exponent))
@@ -255,8 +262,8 @@ fn RunningSummary.standard_deviation(self, divisor: Size) -> F64 fails Problem {
   as_spread(as_spread(near_one).sqrt().ldexp(exponent))
 }
 
-// Returns nQ - S² and n * divisor. S² has twice the fraction bits, so the rest are shifted to
-// match.
+// Returns the two halves of (nQ - S²) / (n * divisor). S² has twice the fraction bits, so the rest
+// are shifted to match.
 fn RunningSummary.variance_fraction(self, squares: Integer, divisor: Size) -> (Integer, Integer) {
   sum = @sum.units()
   spread = squares.mul_int(@count).shl(wide.fraction_bits).sub(sum.mul(sum))

@@ -10,18 +10,24 @@ pub fn is_right(summary: RunningSummary, truth: Truth) -> Bool {
   mean = outcome(() => summary.mean())
   population = outcome(() => summary.population_variance())
   sample = outcome(() => summary.sample_variance())
+  population_root = outcome(() => summary.population_standard_deviation())
+  sample_root = outcome(() => summary.sample_standard_deviation())
   if summary.count != count or not is_total(total, truth) { return false }
   if count == 0 {
-    return [mean, population, sample].all(each => each is :problem(:empty))
+    return [mean, population, sample, population_root, sample_root].all(
+      each => each is :problem(:empty)
+    )
   }
 
   mean is :answer(value)
     and truth.allows_mean(value)
     and is_variance(population, truth, count)
+    and population_root is :answer(root)
+    and truth.allows_standard_deviation(root, count)
     and if count == 1 {
-      sample is :problem(:only_one)
+      sample is :problem(:only_one) and sample_root is :problem(:only_one)
     } else {
-      is_variance(sample, truth, count - 1)
+      is_variance(sample, truth, count - 1) and is_standard_deviation(sample_root, truth, count - 1)
     }
 }
 
@@ -42,5 +48,12 @@ fn is_variance(variance: Outcome, truth: Truth, divisor: Int) -> Bool {
   match variance {
     :answer(value) => truth.allows_variance(value, divisor) and value.bits() == value.abs().bits()
     :problem(problem) => problem is :overflow and truth.allows_variance(none, divisor)
+  }
+}
+
+fn is_standard_deviation(root: Outcome, truth: Truth, divisor: Int) -> Bool {
+  match root {
+    :answer(value) => truth.allows_standard_deviation(value, divisor)
+    :problem(problem) => problem is :overflow and truth.allows_standard_deviation(none, divisor)
   }
 }

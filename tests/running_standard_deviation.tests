@@ -64,15 +64,42 @@ test "running standard deviations are within their bound at every magnitude" {
   shape = each(Shape.all)
   for exponent in -1074..=1024 by 3 {
     numbers = samples.scaled(shape, 2 + exponent.floor_mod(19), exponent, exponent)
-    expect_accurate(one_at_a_time(numbers), Truth.of(numbers))
+    truth = Truth.of(numbers)
+    expect_accurate(one_at_a_time(numbers), truth)
+    expect_accurate(as_a_list(numbers), truth)
   }
 }
 
 test "a running standard deviation only overflows while it's too large itself" {
-  var summary = one_at_a_time([largest, -largest])
+  var summary = either_way([largest, -largest])
   expect summary.population_standard_deviation() == largest
   expect summary.sample_standard_deviation() fails :overflow
 
   summary.add(0.0)
   expect summary.sample_standard_deviation() == largest
+}
+
+test "what lists lose to underflow or overflow is carried through later lists and joins" {
+  exponents = [-1050, -700, -536, -520, -505, 0, 511, 560, 580, 1000]
+  first = samples.scaled(each(Shape.positive, :clustered), 9, 1, each(exponents))
+  second = samples.scaled(:canceling, 20, 2, each(exponents))
+  truth = Truth.of(first + second)
+
+  var summary = as_a_list(first)
+  summary.add_all(second)
+  expect_accurate(summary, truth)
+
+  var joined = as_a_list(first)
+  joined.join(as_a_list(second))
+  expect_accurate(joined, truth)
+
+  for _ in 0..35 { joined.join(joined) }
+  expect_accurate(joined, truth.repeated(1 << 35))
+}
+
+test "those losses don't build up over many lists" {
+  list = samples.scaled(:positive, 3, 1, each(-700, -535, 700))
+  var summary = RunningSummary.new()
+  for _ in 0..20_000 { summary.add_all(list) }
+  expect_accurate(summary, Truth.of(list).repeated(20_000))
 }
