@@ -19,11 +19,13 @@ fn shown(answer: fn() -> F64 fails Problem) -> Text {
 
 fn report(summary: Summary) -> Text {
   """
-    count                {summary.count}
-    total                {shown(() => summary.total())}
-    mean                 {shown(() => summary.mean())}
-    population variance  {shown(() => summary.population_variance())}
-    sample variance      {shown(() => summary.sample_variance())}
+    count                          {summary.count}
+    total                          {shown(() => summary.total())}
+    mean                           {shown(() => summary.mean())}
+    population variance            {shown(() => summary.population_variance())}
+    sample variance                {shown(() => summary.sample_variance())}
+    population standard deviation  {shown(() => summary.population_standard_deviation())}
+    sample standard deviation      {shown(() => summary.sample_standard_deviation())}
     """
 }
 
