@@ -19,6 +19,10 @@ fn main() {
     bench.time("uncompensated", counts, n => uncompensated_total(numbers[..n]))
     bench.time("total", counts, n => careful_sums.total(numbers[..n]))
     bench.time("summarize", counts, n => careful_sums.summarize(numbers[..n]).sample_variance())
+    bench.time("standard deviation", counts, n => {
+      careful_sums.sample_standard_deviation(numbers[..n])
+    })
+
     bench.time("parallel_total", counts, n => careful_sums.parallel_total(numbers[..n]))
     bench.time("parallel_summarize", counts, n => {
       careful_sums.parallel_summarize(numbers[..n]).sample_variance()

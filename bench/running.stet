@@ -30,6 +30,7 @@ fn main() {
     bench.time("in lists of 10,000", counts, n => in_lists(numbers[..n], 10_000))
     bench.time("in one list", counts, n => in_lists(numbers[..n], n))
     bench.time("asking for a variance", summaries, summary => summary.sample_variance())
+    bench.time("asking for its root", summaries, summary => summary.sample_standard_deviation())
   })
 
   Console.print(report.comparison_text("summarize"))

@@ -42,6 +42,8 @@ fn check_readings_near_a_billion() {
     check("total", summary.total() == 20_000_009_990_000_000.0)
     check("mean", summary.mean() == 1_000_000_499.5)
     check("variance", summary.population_variance() == 83_333.25)
+    check("population root", summary.population_standard_deviation() == 288.6749902572095)
+    check("sample root", summary.sample_standard_deviation() == 288.67499747408453)
   }
 }
 

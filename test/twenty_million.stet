@@ -58,6 +58,26 @@ fn answers_of(summary: Summary) -> reference.Answers {
   }
 }
 
+// Returns the population's and the sample's, once it has checked that each route gives them.
+fn standard_deviations(numbers: [F64]) -> (F64, F64) {
+  start = Clock.monotonic()
+  population = careful_sums.population_standard_deviation(numbers)
+  check("standard deviation's time", Clock.monotonic() - start <= time_limit)
+
+  sample = careful_sums.sample_standard_deviation(numbers)
+  for summary in [careful_sums.summarize(numbers), careful_sums.parallel_summarize(numbers)] {
+    check("same population root", summary.population_standard_deviation() == population)
+    check("same sample root", summary.sample_standard_deviation() == sample)
+  }
+
+  (population, sample)
+}
+
+fn check_readings_near_a_billion() {
+  readings = List.filled_by(20_000_000, index => 1e9 + F64(index % 1000))
+  check("readings", standard_deviations(readings) == (288.6749902572095, 288.67499747408453))
+}
+
 fn check_summary(name: Str, short_list: [F64], variance_overflows: Bool = false) {
   truth = Truth.of(short_list).repeated(copies)
   numbers = shuffled_copies(short_list)
@@ -71,6 +91,10 @@ fn check_summary(name: Str, short_list: [F64], variance_overflows: Bool = false)
   check_same_bits(numbers, summary)
   check("total", truth.allows_total(summary.total()))
   check("mean", truth.allows_mean(summary.mean()))
+
+  (population, sample) = standard_deviations(numbers)
+  check("population root", truth.allows_standard_deviation(population, numbers.size))
+  check("sample root", truth.allows_standard_deviation(sample, numbers.size - 1))
   if variance_overflows {
     _ = summary.sample_variance() catch :overflow { return }
     fail Mismatch { what: "overflow" }
@@ -82,6 +106,7 @@ fn check_summary(name: Str, short_list: [F64], variance_overflows: Bool = false)
 }
 
 fn main() {
+  check_readings_near_a_billion()
   for shape in Shape.all {
     check_summary(shape.name, samples.make(shape, distinct_count, 1))
   }
