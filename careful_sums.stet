@@ -225,6 +225,8 @@ pub fn Summary.sample_variance(self) -> F64 fails Problem {
 }
 
 pub fn Summary.population_standard_deviation(self) -> F64 fails Problem {
+  spec variance = @answers.population_variance
+
   claim terminates
   claim never allocates
   claim if @count == 0 { fails :empty }
@@ -232,17 +234,27 @@ pub fn Summary.population_standard_deviation(self) -> F64 fails Problem {
     if succeeds { is_spread(result) } else { fails :overflow }
   }
 
+  claim if @count > 0 and @answers.rescaled is none and is_spread(variance) {
+    succeeds and result == variance.sqrt()
+  }
+
   if @count == 0 { fail :empty }
   @standard_deviation(@answers.population_variance, @count)
 }
 
 pub fn Summary.sample_standard_deviation(self) -> F64 fails Problem {
+  spec variance = @answers.sample_variance
+
   claim terminates
   claim never allocates
   claim if @count == 0 { fails :empty }
   claim if @count == 1 { fails :only_one }
   claim if @count > 1 {
     if succeeds { is_spread(result) } else { fails :overflow }
+  }
+
+  claim if @count > 1 and @answers.rescaled is none and is_spread(variance) {
+    succeeds and result == variance.sqrt()
   }
 
   if @count == 0 { fail :empty }
