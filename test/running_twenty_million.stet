@@ -4,15 +4,13 @@ import careful_sums { RunningSummary }
 import random
 import ../tests/running_checks { is_right }
 import ../tests/samples { Shape }
+import ../tests/stopwatch { check_ratio, check_time }
 import ../tests/truth { Truth }
 
 const distinct_count = 5_001
 const copies = 4_001
 const list_size = 10_000
 const time_limit = 3s
-
-// Times are compared by the best of this many, since other work on the machine only adds to them.
-const rounds = 5
 
 data Mismatch { what: Text }
 
@@ -54,33 +52,17 @@ fn check_copies(name: Str, short_list: [F64]) {
   for _ in 0..copies { numbers.extend(short_list) }
   rng.shuffle(edit numbers)
 
-  start = Clock.monotonic()
-  summary = one_at_a_time(numbers)
-  elapsed = Clock.monotonic() - start
-  Console.print("{name}: one at a time in {elapsed}")
-
-  check("time for one at a time", elapsed <= time_limit)
-  check("one at a time", is_right(summary, truth))
+  check_time("{name}, one at a time", time_limit, () => one_at_a_time(numbers).mean())
+  check("one at a time", is_right(one_at_a_time(numbers), truth))
   check("one list", is_right(in_lists(numbers, numbers.size), truth))
-  check_lists(name, numbers, truth)
-}
-
-fn check_lists(name: Str, numbers: [F64], truth: Truth) {
-  var best_whole = 1h, best_in_lists = 1h
-  for _ in 0..rounds {
-    start = Clock.monotonic()
-    whole = careful_sums.summarize(numbers)
-    middle = Clock.monotonic()
-    summary = in_lists(numbers, list_size)
-    best_in_lists = min(best_in_lists, Clock.monotonic() - middle)
-    best_whole = min(best_whole, middle - start)
-
-    check("whole list", truth.allows_mean(whole.mean()))
-    check("lists", is_right(summary, truth))
-  }
-
-  Console.print("{name}: in lists in {best_in_lists}, and by `summarize` in {best_whole}")
-  check("time for lists", best_in_lists <= best_whole * 3)
+  check("lists", is_right(in_lists(numbers, list_size), truth))
+  check("whole list", truth.allows_mean(careful_sums.summarize(numbers).mean()))
+  check_ratio(
+    "{name}, in lists",
+    300,
+    () => in_lists(numbers, list_size).mean(),
+    baseline: () => careful_sums.summarize(numbers).mean(),
+  )
 }
 
 fn main() {

@@ -7,6 +7,7 @@ import random
 import ../tests/plain
 import ../tests/reference
 import ../tests/samples { Shape }
+import ../tests/stopwatch { check_time }
 import ../tests/truth { Truth }
 
 const distinct_count = 5_001
@@ -31,9 +32,8 @@ fn check_same_bits(numbers: [F64], summary: Summary) {
   expected = reference.answers(numbers)
   check("reference", answers_of(summary) == expected)
 
-  start = Clock.monotonic()
+  check_time("parallel", time_limit, () => careful_sums.parallel_summarize(numbers).mean())
   parallel_summary = careful_sums.parallel_summarize(numbers)
-  check("parallel time", Clock.monotonic() - start <= time_limit)
   check("counts", summary.count == numbers.size and parallel_summary.count == numbers.size)
   check("parallel summary", answers_of(parallel_summary) == expected)
   check("parallel total", careful_sums.parallel_total(numbers) == expected.total)
@@ -60,10 +60,8 @@ fn answers_of(summary: Summary) -> reference.Answers {
 
 // Returns the population's and the sample's, once it has checked that each route gives them.
 fn standard_deviations(numbers: [F64]) -> (F64, F64) {
-  start = Clock.monotonic()
+  check_time("root", time_limit, () => careful_sums.population_standard_deviation(numbers))
   population = careful_sums.population_standard_deviation(numbers)
-  check("standard deviation's time", Clock.monotonic() - start <= time_limit)
-
   sample = careful_sums.sample_standard_deviation(numbers)
   for summary in [careful_sums.summarize(numbers), careful_sums.parallel_summarize(numbers)] {
     check("same population root", summary.population_standard_deviation() == population)
@@ -82,12 +80,8 @@ fn check_summary(name: Str, short_list: [F64], variance_overflows: Bool = false)
   truth = Truth.of(short_list).repeated(copies)
   numbers = shuffled_copies(short_list)
 
-  start = Clock.monotonic()
+  check_time(name, time_limit, () => careful_sums.summarize(numbers).mean())
   summary = careful_sums.summarize(numbers)
-  elapsed = Clock.monotonic() - start
-  Console.print("{name}: {summary.count.with_commas()} numbers in {elapsed}")
-
-  check("time", elapsed <= time_limit)
   check_same_bits(numbers, summary)
   check("total", truth.allows_total(summary.total()))
   check("mean", truth.allows_mean(summary.mean()))
