@@ -22,6 +22,18 @@ test "the report ends with the two standard deviations" {
     """
 }
 
+test "the report says why one number has no sample's answers" {
+  expect report(careful_sums.summarize([7.0])) == """
+    count                          1
+    total                          7
+    mean                           7
+    population variance            0
+    sample variance                none, since a sample needs at least two numbers
+    population standard deviation  0
+    sample standard deviation      none, since a sample needs at least two numbers
+    """
+}
+
 test "words are read as numbers" {
   expect parse("-1e100") == -1e100
   expect parse("nan").is_nan()

@@ -91,7 +91,7 @@ test "a total that overflows on the way is within its bound" (pairs: u8, seed: I
 
 test "a problem reads as a sentence" {
   expect "{Problem.empty}" == "there are no numbers"
-  expect "{Problem.only_one}" == "a sample variance needs at least two numbers"
+  expect "{Problem.only_one}" == "a sample needs at least two numbers"
   expect "{Problem.not_a_number(3)}" == "the value at index 3 isn't a number"
   expect "{Problem.infinite(0)}" == "the value at index 0 is infinite"
   expect "{Problem.overflow}" == "the answer is too large"
