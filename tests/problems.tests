@@ -97,3 +97,16 @@ test "a problem reads as a sentence" {
   expect "{Problem.overflow}" == "the answer is too large"
   expect "{Problem.too_many}" == "there are too many numbers"
 }
+
+test "a problem's sentence is true of any answer, since it names none" {
+  problem = each(Problem.empty, :only_one, :not_a_number(0), :infinite(0), :overflow, :too_many)
+  expect not "{problem}".contains(each("total", "mean", "variance", "deviation"))
+}
+
+test "a running summary of one number explains both of a sample's answers in the same words" {
+  var summary = careful_sums.RunningSummary.new()
+  summary.add(7.0)
+  variance = "{summary.sample_variance()}" catch problem { "{problem}" }
+  root = "{summary.sample_standard_deviation()}" catch problem { "{problem}" }
+  expect variance == "a sample needs at least two numbers" and root == variance
+}
