@@ -1,8 +1,6 @@
 # Notes
 
 ## Open questions
-- Should `:only_one` be reworded? It prints as "a sample variance needs at least two numbers", even
-  for a sample standard deviation. It's unchanged, since apps may show or compare that sentence.
 - Is it acceptable that today's calls can be slower where deviations are below about 1e-153 or above
   about 1e150? Rules 2 and 5 need a scaled sum there, and a summary can't go back to its list for it.
   README.md gives the cost.

@@ -33,7 +33,7 @@ Problem is Shown {
   fn text(self) -> Text {
     match self {
       :empty => "there are no numbers"
-      :only_one => "a sample variance needs at least two numbers"
+      :only_one => "a sample needs at least two numbers"
       :not_a_number(index) => "the value at index {index} isn't a number"
       :infinite(index) => "the value at index {index} is infinite"
       :overflow => "the answer is too large"
