@@ -55,8 +55,24 @@ fn check_zeros_and_then_specks(ordinary: [F64]) {
   check_speed("zeros and then specks", when_rescaled, numbers, ordinary)
 }
 
+// A deviation of 0 makes the whole list a run.
+fn check_runs(mean: F64, deviation: F64, percent: Int, ordinary: [F64]) {
+  for length in [0, count / 2 + 1, count - 2] {
+    what = "{length} copies of {mean}, and then deviations of {deviation}"
+    check_speed(what, percent, with_pair(mean, deviation, length), ordinary)
+  }
+}
+
 fn main() {
   ordinary = with_pair(0.0, 1.0, 0)
+  for (mean, deviation) in [(0.1, 0.0), (-3.0, 2.0), (1e15, 1.0), (0.0, 1e-140), (0.0, 1e150)] {
+    check_runs(mean, deviation, about_as_long, ordinary)
+  }
+
+  for deviation in [5e-324, 1e-200, 1e-160, 1e200] {
+    check_runs(0.0, deviation, when_rescaled, ordinary)
+  }
+
   check_zeros_and_then_ones(ordinary)
   check_zeros_and_then_specks(ordinary)
 }
