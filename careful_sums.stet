@@ -413,21 +413,24 @@ const boundless = 1.0.ldexp(1025 + 2 * shrink_bits - 2 * zoom_bits)
 // is exact and that error is tiny, and if they aren't, their variance dwarfs it.
 //
 // The sum is at least its first square, so that square says which scale to try first. A pass whose
-// result is then certain is skipped, so that the rescaled sum seldom costs a pass of its own.
+// result is then certain is skipped, so that the rescaled sum seldom costs a pass of its own. The
+// search for that square costs none either, since the sums start about where it ended.
 fn squared_deviations(numbers: [F64], center: Compensated) -> Squares {
   zero = Sum { scaled: Compensated.of(0.0) }
-  first = first_deviation(numbers, center) else return Squares { sum: zero }
+  start = first_deviating(numbers, center) else return Squares { sum: zero }
+  first = deviation(numbers[start], center)
+  rest = lanes.after_zeros(numbers, start)
 
   min_sum = F64(numbers.size) * min_mean_square
   var rescaled: Rescaled? = none
   if square(first) < min_sum {
-    magnified = magnified_squares(numbers, center)
+    magnified = magnified_squares(rest, center)
     if magnified.value < min_sum * zoom * zoom { rescaled = :magnified(magnified) }
     if magnified.value < vanishing { return Squares { sum: zero, rescaled } }
   }
 
   if square(first).is_finite() {
-    sum = lanes.sum_of(numbers, number => square(deviation(number, center)))
+    sum = lanes.sum_of(rest, number => square(deviation(number, center)))
     if sum.is_finite() { return Squares { sum: Sum { scaled: sum }, rescaled } }
   }
 
@@ -436,24 +439,17 @@ fn squared_deviations(numbers: [F64], center: Compensated) -> Squares {
   scaled = if reduced.value > boundless {
     Compensated.of(F64.infinity())
   } else {
-    lanes.sum_of(numbers, number => square(deviation(number, center) * shrink))
+    lanes.sum_of(rest, number => square(deviation(number, center) * shrink))
   }
 
   Squares { sum: Sum { scaled, scale: 1.0 / square(shrink) }, rescaled: :reduced(reduced) }
 }
 
-// Returns the first deviation that isn't 0. It's nearly always the very first, which saves a call.
-inline fn first_deviation(numbers: [F64], center: Compensated) -> F64? {
-  first = deviation(try numbers.first(), center)
-  if first != 0.0 {
-    first
-  } else {
-    deviation(numbers[try find_deviation(numbers, center)], center)
-  }
-}
-
-simd fn find_deviation(numbers: [F64], center: Compensated) -> Size? {
-  numbers.find_where(number => deviation(number, center) != 0.0)
+// Finds the first number whose deviation isn't 0. It's nearly always the very first, which saves a
+// call.
+inline fn first_deviating(numbers: [F64], center: Compensated) -> Size? {
+  if deviation(try numbers.first(), center) != 0.0 { return 0 }
+  lanes.find(numbers, number => deviation(number, center) != 0.0)
 }
 
 // Multiplying a subnormal number is many times slower, so it's raised to a normal one, and what was

@@ -33,6 +33,40 @@ spec fn block_loss(rows: Int) -> Int { rows * (rows + 3) / 2 }
 // A long list is added faster than it arrives from memory, so it's asked for 8 KB early.
 const prefetch_distance = 1024
 
+// Returns the index of the first number that's wanted. On a long list, `find_where` by itself would
+// wait for memory, and take longer than a sum does.
+pub simd fn find(numbers: [F64], is_wanted: pure fn(F64) -> Bool) -> Size? {
+  claim if result is some(index) {
+    index < numbers.size
+      and is_wanted(numbers[index])
+      and every before in 0..index { not is_wanted(numbers[before]) }
+  } else {
+    every number in numbers { not is_wanted(number) }
+  }
+
+  var at: Size = 0
+  while at + search_step <= numbers.size {
+    invariant every before in 0..at { not is_wanted(numbers[before]) }
+
+    for ahead in 0..search_step by 8 { numbers.prefetch(at + prefetch_distance + ahead) }
+    if numbers[at..at + search_step].any(is_wanted) { break }
+    at += search_step
+  }
+
+  at + try numbers[at..].find_where(is_wanted)
+}
+
+// This many numbers fill eight cache lines.
+const search_step = 64
+
+// If the first `zeros` terms are 0, this tail of the list has the same sum, to the last bit. It
+// only leaves out whole blocks, so that each term keeps its lane and its place in a block.
+pub inline fn after_zeros(numbers: [F64], zeros: Size) -> [F64] {
+  require zeros <= numbers.size
+
+  numbers[zeros - zeros % (rows_per_block * lane_count)..]
+}
+
 spec fn has_finite_terms(numbers: [F64], term: pure fn(F64) -> F64) -> Bool {
   every i in 0..numbers.size { term(numbers[i]).is_finite() }
 }

@@ -67,6 +67,11 @@ test "so do lists whose first deviation is nothing like the others" {
   expect_same_answers(List.filled(each(1, 400), 0.0) + [first, -first, other, -other])
 }
 
+test "so do lists that start with a run of their mean, wherever in a block it ends" (seed: Int) {
+  half = samples.scaled(:wild, 600, seed, each(-530, 0, 520))
+  expect_same_answers(List.filled(each(1023, 1024, 2100), 0.0) + half.flat_map(x => [x, -x]))
+}
+
 test "so do prices, whose sums often fall halfway between two floats" (seed: Int) {
   var rng = random.new(seed)
   for count in 2..40 {
