@@ -1,0 +1,50 @@
+// Checks that the shortcut never costs much, by timing the longest columns that try it beside the
+// shortest that don't.
+
+import careful_sums { summarize }
+import ../tests/stopwatch { check_ratio }
+
+const with_shortcut = 2_048
+const without_shortcut = 2_049
+const allowed_percent = 170
+
+data Mismatch { what: Text }
+
+fn check(what: Str, holds: Bool) {
+  if not holds { fail Mismatch { what } }
+}
+
+fn highest_mean(numbers: [F64], column_size: Size) -> F64 {
+  var mean = 0.0
+  for column in numbers.chunks(column_size) { mean = max(mean, summarize(column).mean()) }
+  mean
+}
+
+// Fills about `count` numbers with columns of each size, and compares their times.
+fn check_speed(what: Str, count: Size, number_in_row: fn(Int) -> F64) {
+  short = List.filled_by(count, index => number_in_row(index % with_shortcut))
+  long = List.filled_by(count, index => number_in_row(index % without_shortcut))
+  check_ratio(
+    what,
+    allowed_percent,
+    () => highest_mean(short, with_shortcut),
+    baseline: () => highest_mean(long, without_shortcut),
+  )
+}
+
+fn check_copies(number: F64) {
+  for size in [with_shortcut, without_shortcut] {
+    summary = summarize(List.filled(size, number))
+    check("mean", summary.mean() == number)
+    check("variances", summary.population_variance() == 0.0 and summary.sample_variance() == 0.0)
+    check("population root", summary.population_standard_deviation() == 0.0)
+    check("sample root", summary.sample_standard_deviation() == 0.0)
+  }
+
+  check_speed("copies of {number}", 20_000_000, _ => number)
+}
+
+fn main() {
+  check_copies(1e-130)
+  check_copies(1e-120)
+}
