@@ -44,7 +44,22 @@ fn check_copies(number: F64) {
   check_speed("copies of {number}", 20_000_000, _ => number)
 }
 
+// Each range of sizes in which some step is subnormal spans at least 50 powers of two.
+fn check_every_size() {
+  count = 2_000_000
+  for exponent in -1070..=1020 by 30 {
+    number = 1.1.ldexp(exponent)
+    neighbor = number.nextafter(0.0)
+    check_speed("copies of {number}", count, _ => number)
+    check_speed("neighbors of {number}", count, row => if row % 3 == 0 { neighbor } else { number })
+    check_speed("nearly all {number}", count, row => {
+      if row < 2 { F64(2 * row) * number } else { number }
+    })
+  }
+}
+
 fn main() {
+  check_every_size()
   check_copies(1e-130)
   check_copies(1e-120)
 }
