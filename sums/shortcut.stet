@@ -64,8 +64,25 @@ pub simd fn answers(numbers: [F64]) -> Answers? {
   claim if result is some(found) { are_finite(numbers) and found.has_finite_total_and_mean() }
   tested claim if result is some(found) { not found.has_negative_variance() }
 
-  if not lane_count <= numbers.size <= max_size { return none }
+  if not lane_count <= numbers.size <= max_size or are_too_close(numbers) { return none }
   answers_from(numbers.size, tally_numbers(numbers), center => tally_squares(numbers, center))
+}
+
+const reach_per_number = F64(doubt_budget).ldexp(-53)
+
+// Says whether the numbers are so close together that their variance is sure to be in doubt. That's
+// so within 64nu of their size, where the center's doubt reaches a deviation's last place, and
+// wherever they're all tiny. Finding it out from the tallies would cost more than the full
+// calculation does.
+inline fn are_too_close(numbers: [F64]) -> Bool {
+  require numbers.size >= lane_count
+
+  reach = max(numbers[0].abs(), min_doubt) * F64(numbers.size) * reach_per_number
+  (low, high) = (numbers[0] - reach, numbers[0] + reach)
+
+  // The second number nearly always settles it.
+  low <= numbers[1] <= high
+    and lanes.find(numbers, number => (number < low) | (number > high)) is none
 }
 
 pub fn parallel_total(numbers: [F64]) -> F64? {
@@ -92,17 +109,32 @@ inline fn answers_from(
   numbers: Tally,
   squares_around: fn(Estimate) -> Tally,
 ) -> Answers? {
+  if numbers.side < min_magnitudes { return none }
+
   sum = sum_estimate(numbers, count)
   center = try sum.divided_by(F64(count)).recentered()
   rounded_sum = try sum.rounded()
-  squares = squares_estimate(squares_around(center), center, count)
+  (scale, unit) = if needs_lens(center) { (lens, 1.0 / (lens * lens)) } else { (1.0, 1.0) }
+  squares = squares_estimate(squares_around(center), center, count, scale)
   Answers {
     total: rounded_sum,
     mean: center.value,
-    population_variance: try squares.divided_by(F64(count)).rounded(),
-    sample_variance: try squares.divided_by(F64(count - 1)).rounded(),
+    population_variance: unit * try squares.divided_by(F64(count)).rounded(),
+    sample_variance: unit * try squares.divided_by(F64(count - 1)).rounded(),
   }
 }
+
+// Numbers whose magnitudes come to less than this have a variance that `underflow_margin` hides.
+const min_magnitudes = 1.0.ldexp(-480)
+
+// A number that's equal to the center has the center's doubt for its deviation. If that's below
+// `min_doubt`, its square or that square's errors may be subnormal, which is many times slower. So
+// the deviations are then multiplied by `lens`, which is enough given `min_magnitudes`. That
+// changes no rounding unless the full calculation's square underflows, and the margin covers those.
+const min_doubt = 1.0.ldexp(-440)
+const lens = 1.0.ldexp(200)
+
+inline fn needs_lens(center: Estimate) -> Bool { center.doubt < min_doubt }
 
 inline fn tally_numbers(numbers: [F64]) -> Tally {
   require numbers.size >= lane_count
@@ -116,17 +148,28 @@ inline fn sum_estimate(numbers: Tally, count: Size) -> Estimate {
   Estimate { value: numbers.value, error: numbers.error, doubt: doubt_of_sum(numbers.side, count) }
 }
 
-// The full calculation rounds each deviation and each square, so this rounds them in the same way.
-// It has the same center value, but only a range for the center's correction. So it tries both ends
-// of that range, and adds up the gaps between their squares on the side. Nearly every gap is 0.
+// The ordinary case gets a loop of its own, with no multiplication by 1.
 inline fn tally_squares(numbers: [F64], center: Estimate) -> Tally {
   require numbers.size >= lane_count
 
-  low = center.error - center.doubt
-  high = center.error + center.doubt
+  if needs_lens(center) {
+    tally_scaled_squares(numbers, center, lens)
+  } else {
+    tally_scaled_squares(numbers, center, 1.0)
+  }
+}
+
+// The full calculation rounds each deviation and each square, so this rounds them in the same way.
+// It has the same center value, but only a range for the center's correction. So it tries both ends
+// of that range, and adds up the gaps between their squares on the side. Nearly every gap is 0.
+inline fn tally_scaled_squares(numbers: [F64], center: Estimate, scale: F64) -> Tally {
+  require numbers.size >= lane_count
+
+  low = (center.error - center.doubt) * scale
+  high = (center.error + center.doubt) * scale
   tally(numbers, number => {
-    from_low = (number - center.value) - low
-    from_high = (number - center.value) - high
+    from_low = (number - center.value) * scale - low
+    from_high = (number - center.value) * scale - high
     (from_low * from_low, (from_low * from_low - from_high * from_high).abs())
   })
 }
@@ -134,9 +177,11 @@ inline fn tally_squares(numbers: [F64], center: Estimate) -> Tally {
 // Rounding keeps numbers in order, so each of the full calculation's squares is between the two
 // that were tried. The exception is a deviation whose range includes 0, and its square is at most
 // about that of twice the center's doubt. Both amounts are doubled here, for their own roundings.
-inline fn squares_estimate(squares: Tally, center: Estimate, count: Size) -> Estimate {
-  around_zero = 4.0 * F64(count) * center.doubt * center.doubt
-  doubt = doubt_of_sum(squares.value, count) + 2.0 * (squares.side + around_zero)
+inline fn squares_estimate(squares: Tally, center: Estimate, count: Size, scale: F64) -> Estimate {
+  center_doubt = center.doubt * scale
+  around_zero = 4.0 * F64(count) * center_doubt * center_doubt
+  magnitudes = squares.value + underflow_margin * scale * scale
+  doubt = doubt_of_sum(magnitudes, count) + 2.0 * (squares.side + around_zero)
   Estimate { value: squares.value, error: squares.error, doubt }
 }
 

@@ -87,6 +87,31 @@ test "nearly every wild list takes the shortcut" {
   expect lists.count(numbers => answers(numbers) is none) <= 8
 }
 
+test "small numbers take it too, and get the reference's variances" {
+  exponent = each(-330, -350, -400, -460)
+  var taken = 0
+  for seed in 0..100 {
+    numbers = samples.scaled(:positive, 9 + seed, seed, exponent)
+    found = answers(numbers) else continue
+    expected = reference.answers(numbers)
+    expect found.population_variance == expected.population_variance
+    expect found.sample_variance == expected.sample_variance
+    taken += 1
+  }
+
+  expect taken >= 80
+}
+
+test "numbers are only called too close if the tallies would have given no answer" (seed: Int) {
+  var rng = random.new(seed)
+  size = 0.7.ldexp(each(-500, -480, -440, 0))
+  for spread_exponent in -52..=0 {
+    count = rng.between(8, 200)
+    numbers = List.filled_by(count, _ => size * (1.0 + rng.float().ldexp(spread_exponent)))
+    expect not are_too_close(numbers) or parallel_answers(numbers) is none
+  }
+}
+
 test "the squares' doubt covers every correction that the center could have" (seed: Int, more: u8) {
   // These numbers are within 2 of the center's value, and the doubt is far wider than a real one.
   var rng = random.new(seed)
@@ -98,12 +123,16 @@ test "the squares' doubt covers every correction that the center could have" (se
 test "it covers the tally's own loss too, even if the center is certain" (seed: Int, more: u8) {
   numbers = samples.make(each(Shape.positive, :wild), lane_count + Int(more), seed)
   center = Estimate { value: 0.0, error: 0.0, doubt: 0.0 }
-  estimate = squares_estimate(tally_squares(numbers, center), center, numbers.size)
+  estimate = unscaled_squares(numbers, center)
   expect_estimate_within_bound(numbers.map(number => number * number), estimate)
 }
 
+fn unscaled_squares(numbers: [F64], center: Estimate) -> Estimate {
+  squares_estimate(tally_scaled_squares(numbers, center, 1.0), center, numbers.size, 1.0)
+}
+
 fn expect_squares_covered(numbers: [F64], center: Estimate) {
-  estimate = squares_estimate(tally_squares(numbers, center), center, numbers.size)
+  estimate = unscaled_squares(numbers, center)
   for fraction in [-1.0, -0.75, 0.0, 0.5, 1.0] {
     var error = Exact.of(estimate.value).plus(Exact.of(estimate.error))
     for number in numbers {
