@@ -54,6 +54,26 @@ fn check_one_and_then_specks(speck: F64) {
   check_speed("1 and then multiples of {speck}", numbers)
 }
 
+// A 1 in each lane keeps the whole list clear of subnormal numbers, while the later lists meet them
+// in their sums or their squares. Each range of sizes where that's so spans over 40 powers of two.
+fn check_every_size() {
+  for exponent in -1070..=1010 by 30 {
+    size = 1.1.ldexp(exponent)
+    check_after_ones("copies of {size}", _ => size)
+    check_after_ones("multiples of {size}", i => size * F64(i % 1000))
+    check_after_ones("multiples of {size}, with 1 and -1 in each list", i => match i % list_size {
+      16 => 1.0
+      32 => -1.0
+      else => size * F64(i % 1000 - 500)
+    })
+  }
+}
+
+fn check_after_ones(what: Str, number_at: fn(Int) -> F64) {
+  check_speed(what, List.filled_by(4_000_000, i => if i < 16 { 1.0 } else { number_at(i) }))
+}
+
 fn main() {
+  check_every_size()
   for speck in [1e-160, 1e-158, 1e-153] { check_one_and_then_specks(speck) }
 }
