@@ -8,7 +8,7 @@
 
 pub module
 
-part running
+part running, tiny
 
 must not panic
 
@@ -16,7 +16,7 @@ import big { Integer }
 import ./sums/compensated { Compensated, are_finite }
 import ./sums/lanes
 import ./sums/moderate
-import ./sums/rescaled { LostSquares, Rescaled, zoom, zoom_bits }
+import ./sums/rescaled { Rescaled, zoom, zoom_bits }
 import ./sums/shortcut { Answers }
 import ./sums/wide { WideSum, quanta }
 
@@ -314,7 +314,7 @@ fn answers_in_full(numbers: [F64]) -> Answers fails Problem {
   if numbers.is_empty() { return Answers {} }
 
   center = sum.divided_by(numbers.size)
-  Squares { sum: squares, rescaled } = squared_deviations(numbers, center)
+  Squares { sum: squares, rescaled } = squared_deviations(numbers, center, number => number)
   Answers {
     total: sum.rounded(),
     mean: center.value,
@@ -365,9 +365,8 @@ fn unless_overflowed(answer: F64) -> F64 fails Problem {
 }
 
 // No whole list should give a negative variance, and each calculation has a tested claim that it
-// doesn't. The prover can't follow their corrections, so this floor is what makes it certain. A
-// running summary also needs it where a list's squares underflow. It can only move an answer toward
-// the true one.
+// doesn't. The prover can't follow their corrections, so this floor is what makes it certain. It
+// can only move an answer toward the true one.
 fn as_spread(answer: F64) -> F64 fails Problem {
   if unless_overflowed(answer) > 0.0 { answer } else { 0.0 }
 }
@@ -404,7 +403,8 @@ const vanishing = 1.0.ldexp(2 * zoom_bits - 1076)
 // If a reduced sum is above this, the true one overflows even when it's scaled by `shrink`.
 const boundless = 1.0.ldexp(1025 + 2 * shrink_bits - 2 * zoom_bits)
 
-// The shortcut's `tally_squares` has to round each square just as this does.
+// Sums the squared deviations of `term` of each number. The shortcut's `tally_squares` has to round
+// each square just as this does.
 //
 // Nothing is subtracted from these squares, which is why a variance is never negative. Each is off
 // by at most 5u: 2u in its deviation, which counts twice, and u in the product. Rounding the
@@ -415,31 +415,31 @@ const boundless = 1.0.ldexp(1025 + 2 * shrink_bits - 2 * zoom_bits)
 // The sum is at least its first square, so that square says which scale to try first. A pass whose
 // result is then certain is skipped, so that the rescaled sum seldom costs a pass of its own. The
 // search for that square costs none either, since the sums start about where it ended.
-fn squared_deviations(numbers: [F64], center: Compensated) -> Squares {
+fn squared_deviations(numbers: [F64], center: Compensated, term: pure fn(F64) -> F64) -> Squares {
   zero = Sum { scaled: Compensated.of(0.0) }
-  start = first_deviating(numbers, center) else return Squares { sum: zero }
-  first = deviation(numbers[start], center)
+  start = first_deviating(numbers, center, term) else return Squares { sum: zero }
+  first = deviation(term(numbers[start]), center)
   rest = lanes.after_zeros(numbers, start)
 
   min_sum = F64(numbers.size) * min_mean_square
   var rescaled: Rescaled? = none
   if square(first) < min_sum {
-    magnified = magnified_squares(rest, center)
+    magnified = magnified_squares(rest, center, term)
     if magnified.value < min_sum * zoom * zoom { rescaled = :magnified(magnified) }
     if magnified.value < vanishing { return Squares { sum: zero, rescaled } }
   }
 
   if square(first).is_finite() {
-    sum = lanes.sum_of(rest, number => square(deviation(number, center)))
+    sum = lanes.sum_of(rest, number => square(deviation(term(number), center)))
     if sum.is_finite() { return Squares { sum: Sum { scaled: sum }, rescaled } }
   }
 
   // If this overflows too, the sum is over 2^1150, and no count could bring the variance in range.
-  reduced = reduced_squares(numbers, center)
+  reduced = reduced_squares(numbers, center, term)
   scaled = if reduced.value > boundless {
     Compensated.of(F64.infinity())
   } else {
-    lanes.sum_of(rest, number => square(deviation(number, center) * shrink))
+    lanes.sum_of(rest, number => square(deviation(term(number), center) * shrink))
   }
 
   Squares { sum: Sum { scaled, scale: 1.0 / square(shrink) }, rescaled: :reduced(reduced) }
@@ -447,16 +447,20 @@ fn squared_deviations(numbers: [F64], center: Compensated) -> Squares {
 
 // Finds the first number whose deviation isn't 0. It's nearly always the very first, which saves a
 // call.
-inline fn first_deviating(numbers: [F64], center: Compensated) -> Size? {
-  if deviation(try numbers.first(), center) != 0.0 { return 0 }
-  lanes.find(numbers, number => deviation(number, center) != 0.0)
+inline fn first_deviating(numbers: [F64], center: Compensated, term: pure fn(F64) -> F64) -> Size? {
+  if deviation(term(try numbers.first()), center) != 0.0 { return 0 }
+  lanes.find(numbers, number => deviation(term(number), center) != 0.0)
 }
 
 // Multiplying a subnormal number is many times slower, so it's raised to a normal one, and what was
 // added is taken off afterward. All of that is exact.
-fn magnified_squares(numbers: [F64], center: Compensated) -> Compensated {
+fn magnified_squares(
+  numbers: [F64],
+  center: Compensated,
+  term: pure fn(F64) -> F64,
+) -> Compensated {
   lanes.sum_of(numbers, number => {
-    distance = deviation(number, center).abs()
+    distance = deviation(term(number), center).abs()
     lift = if distance < F64.smallest_normal() { F64.smallest_normal() } else { 0.0 }
     square((distance + lift) * zoom - lift * zoom)
   })
@@ -464,10 +468,11 @@ fn magnified_squares(numbers: [F64], center: Compensated) -> Compensated {
 
 // The numbers are reduced before they're subtracted, since even a deviation can overflow. The root
 // of the true sum is over 2^511, so a number below 2^200 can count as 0, which avoids subnormals.
-fn reduced_squares(numbers: [F64], center: Compensated) -> Compensated {
+fn reduced_squares(numbers: [F64], center: Compensated, term: pure fn(F64) -> F64) -> Compensated {
   reduced_center = center.scaled_by(1.0 / zoom)
   lanes.sum_of(numbers, number => {
-    kept = if number.abs() < 1.0.ldexp(200) { 0.0 } else { number }
+    whole = term(number)
+    kept = if whole.abs() < 1.0.ldexp(200) { 0.0 } else { whole }
     square(deviation(kept * (1.0 / zoom), reduced_center))
   })
 }

@@ -30,9 +30,9 @@ pub type RunningSummary {
   // numbers can't lower that sum, and no count is large enough to bring a variance in range.
   is_too_spread: Bool = false,
 
-  // What `squares` lacks because some block's squares underflowed or were left out. Only the
-  // standard deviations add it in, since a variance doesn't need it and has to keep its bits.
-  lost: LostSquares = LostSquares.new(),
+  // The squares that were left out, as a `:reduced` sum, which only the standard deviations use.
+  // Each addition to it is off by at most 3u², and even 10^12 of those are under u / 1000.
+  lost: Compensated = Compensated.of(0.0),
 }
   claim @count <= max_count
   claim @sum.terms <= max_terms_per_number * @count
@@ -92,16 +92,14 @@ pub fn RunningSummary.add_all(edit self, numbers: [F64]) fails Problem {
 
   claim if succeeds { @count == held + numbers.size } else { identical(self, old self) }
 
-  if find_not_finite(numbers) is some(index) { fail not_finite(numbers[index], @count + index) }
+  is_ordinary = are_ordinary(numbers)
+  if not is_ordinary and lanes.find(numbers, number => not number.is_finite()) is some(index) {
+    fail not_finite(numbers[index], @count + index)
+  }
+
   @check_room(numbers.size)
 
-  for block in numbers.chunks(block_size) { @add_block(block) }
-}
-
-simd fn find_not_finite(numbers: [F64]) -> Size? {
-  claim if result is some(index) { is_first_bad(numbers, index) } else { are_finite(numbers) }
-
-  numbers.find_where(number => not number.is_finite())
+  for block in numbers.chunks(block_size) { @add_block(block, is_ordinary) }
 }
 
 // Adds n numbers by the two passes that `summarize` makes. The first finds their sum s, and the
@@ -111,21 +109,24 @@ simd fn find_not_finite(numbers: [F64]) -> Size? {
 // The total and the mean get just the error of s, as a whole list's do. Let D be the sum of the
 // squared deviations of all the numbers held, of which a variance may lose 8u:
 // - Each square in R is off by at most 3u. No number is nearer to the block's mean than c is, so R
-//   is at most twice the block's own squared deviations, and this costs at most 6uD. Squares that
-//   underflow cost a variance at most 2^-1074. They cost a standard deviation's D at most uD / 8,
-//   since any greater loss goes into `lost`.
+//   is at most twice the block's own squared deviations, and this costs at most 6uD. No square
+//   underflows, and those that tiny.stet leaves out cost far less than u²D.
 // - If the block's numbers are within a factor of two, s is exact. Otherwise their squared
 //   deviations come to at least an eighth of the largest one's square, and the error of s costs at
 //   most 12n√n·u²D. That's under a millionth of uD.
 // - Rounding the variance costs u more.
-fn RunningSummary.add_block(edit self, block: [F64]) fails Problem {
+fn RunningSummary.add_block(edit self, block: [F64], is_ordinary: Bool) fails Problem {
   require 1 <= block.size <= max_count - @count
   claim succeeds == are_finite(block)
   claim if succeeds { @count == old @count + block.size }
 
-  sum = sum_of_numbers(block)
+  sum = if is_ordinary { sum_of_numbers(block) } else { sum_with_tiny(block) }
   center = sum.mean(block.size)
-  Squares { sum: deviations, rescaled } = squared_deviations(block, Compensated.of(center))
+  Squares { sum: deviations, rescaled } = if is_ordinary {
+    squared_deviations(block, Compensated.of(center), number => number)
+  } else {
+    squares_with_tiny(block, center)
+  }
 
   shift: wide.Shift = if sum.scale == 1.0 { 0 } else { shrink_bits }
   for done, part in [sum.scaled.value, sum.scaled.error] {
@@ -139,10 +140,9 @@ fn RunningSummary.add_block(edit self, block: [F64]) fails Problem {
   if deviations.scaled.is_finite() {
     @squares.add_product(deviations.scaled.value, deviations.scale)
     @squares.add_product(deviations.scaled.error, deviations.scale)
-    if rescaled is some(:magnified(whole)) { @lost.add_underflow(whole, kept: deviations.scaled) }
   } else {
     @is_too_spread = true
-    if rescaled is some(:reduced(whole)) { @lost.add_overflow(whole) }
+    if rescaled is some(:reduced(whole)) { @lost = @lost.plus(whole) }
   }
 
   @count += block.size
@@ -167,7 +167,7 @@ pub fn RunningSummary.join(edit self, other: RunningSummary) fails Problem {
   @sum.join(other.sum)
   @squares.join(other.squares)
   @is_too_spread = @is_too_spread or other.is_too_spread
-  @lost.join(other.lost)
+  @lost = @lost.plus(other.lost)
   @count += other.count
 }
 
@@ -251,7 +251,8 @@ fn RunningSummary.variance(self, divisor: Size) -> F64 fails Problem {
 // A power of four is taken out of the variance before it's rounded, so that only the root has to
 // fit in an F64. The root halves that variance's error, to under 4u, and its own rounding adds u.
 fn RunningSummary.standard_deviation(self, divisor: Size) -> F64 fails Problem {
-  (spread, denominator) = @variance_fraction(@squares.units().add(@lost.units()), divisor)
+  (spread, denominator) =
+    @variance_fraction(@squares.units().add(rescaled.units_of_reduced(@lost)), divisor)
   exponent = (spread.magnitude.bit_length() - denominator.magnitude.bit_length()) / 2
   near_one = if exponent >= 0 {
     rounded_quotient(spread, denominator.shl(2 * exponent))

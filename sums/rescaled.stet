@@ -23,41 +23,10 @@ pub fn Rescaled.root(self, divisor: Size) -> F64 {
   }
 }
 
-// What underflow and overflow have kept out of a running sum of squares, at each of the two scales.
-//
-// Each addition is off by at most 3u² times the squares that it stands for, where u is 2^-53. Even
-// 10^12 of those come to under a thousandth of u, so these needn't be as large as a WideSum.
-pub type LostSquares { magnified: Compensated, reduced: Compensated }
-
-pub fn LostSquares.new() -> LostSquares {
-  LostSquares { magnified: Compensated.of(0.0), reduced: Compensated.of(0.0) }
-}
-
-// Records the part of a sum that underflowed, given what was kept of it. That part may be negative,
-// since a square can round up.
-pub fn LostSquares.add_underflow(edit self, magnified: Compensated, kept: Compensated) {
-  @magnified = @magnified.plus(magnified.plus(kept.scaled_by(zoom).scaled_by(-zoom)))
-}
-
-// Records a sum of which nothing was kept.
-pub fn LostSquares.add_overflow(edit self, reduced: Compensated) {
-  @reduced = @reduced.plus(reduced)
-}
-
-pub fn LostSquares.join(edit self, other: LostSquares) {
-  @magnified = @magnified.plus(other.magnified)
-  @reduced = @reduced.plus(other.reduced)
-}
-
-// Returns all that was lost, in a WideSum's units. It's a whole number of those, so the shift to
-// the right drops nothing.
-pub fn LostSquares.units(self) -> Integer {
-  units_of(@magnified).shr(2 * zoom_bits).add(units_of(@reduced).shl(2 * zoom_bits))
-}
-
-fn units_of(sum: Compensated) -> Integer {
+// Returns the true sum that a `:reduced` one stands for, in a WideSum's units.
+pub fn units_of_reduced(sum: Compensated) -> Integer {
   var exact = WideSum.new()
   exact.add_product(sum.value, 1.0)
   exact.add_product(sum.error, 1.0)
-  exact.units()
+  exact.units().shl(2 * zoom_bits)
 }

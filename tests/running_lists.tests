@@ -85,6 +85,22 @@ test "lists whose squares underflow are accurate, and never give a negative vari
   expect is_right(summary, Truth.of(numbers))
 }
 
+test "pairs of specks keep their variance and their standard deviation" {
+  summary = summary_of(List.filled_by(10_000, i => if i % 2 == 0 { 1e-160 } else { -1e-160 }))
+  expect summary.total().bits() == 0 and summary.mean().bits() == 0
+  expect summary.population_variance() == 1e-320
+  expect summary.population_standard_deviation() == 1e-160
+}
+
+test "tiny numbers among larger ones are accurate, and have the whole list's total" {
+  large = 1.0.ldexp(each(-470, -301, -299, 0, 520, 1000))
+  tiny = samples.scaled(each(Shape.all), 40, 1, each(-1030, -990, -530, -466, -409))
+  numbers = tiny[..20] + [large] + tiny[20..] + [each(-large, 0.0)]
+  summary = summary_of(numbers)
+  expect is_right(summary, Truth.of(numbers))
+  expect summary.total() == careful_sums.total(numbers)
+}
+
 test "a list's rounded squares aren't magnified by many copies of its mean" (seed: Int, more: u8) {
   numbers = samples.make(each(Shape.clustered, :positive), Int(more) + 2, seed)
   var summary = summary_of(numbers)

@@ -1,0 +1,62 @@
+// The two passes over a block of a running summary's list, if that list has tiny numbers.
+//
+// A processor can take a hundred times as long over a step whose result is subnormal. A block can
+// be full of those though the whole list has none, since it has its own sum and its own mean. So
+// these passes keep every step clear of that range.
+
+part of careful_sums
+
+// A block of numbers that are 0 or at least this large has deviations that are 0 or over 2^-477. So
+// neither their squares nor the errors of adding those are subnormal.
+const min_ordinary = 1.0.ldexp(-410)
+
+// Says whether every number is finite, and none is tiny.
+fn are_ordinary(numbers: [F64]) -> Bool {
+  claim if result { are_finite(numbers) }
+
+  lanes.find(numbers, number => {
+    (not number.is_finite()) | ((number != 0.0) & (number.abs() < min_ordinary))
+  }) is none
+}
+
+// Gives just what `sum_of_numbers` does. Scaling by a power of two changes no addition's rounding,
+// and this one makes 2^-1074 normal. A block that it would overflow has to go without.
+fn sum_with_tiny(block: [F64]) -> Sum fails Problem {
+  claim succeeds == are_finite(block)
+
+  sum = lanes.sum_of(block, number => magnified(number, 1.0 / F64.epsilon()))
+  if sum.is_finite() { Sum { scaled: sum.scaled_by(F64.epsilon()) } } else { sum_of_numbers(block) }
+}
+
+// A block with no number above this can be magnified by `zoom`, and its squares won't overflow.
+const max_small = 1.0.ldexp(-300)
+
+// This is just below 1e-140, and a variance has to keep its bits unless a deviation is below that.
+const negligible = 1.0.ldexp(-466)
+
+// Sums the squared deviations so that none underflows, and none has to be `:magnified` afterward.
+fn squares_with_tiny(block: [F64], center: F64) -> Squares {
+  if lanes.find(block, number => number.abs() > max_small) is none {
+    magnified_center = Compensated.of(center * zoom)
+    squares = squared_deviations(block, magnified_center, number => magnified(number, zoom))
+
+    // 1 / zoom² is too small for an F64, so it's split in two. That's exact, since each of those
+    // squares is a whole number of (2^-1074 * zoom)²s.
+    scaled = squares.sum.scaled.scaled_by(1.0.ldexp(1074 - 2 * zoom_bits))
+    return Squares { sum: Sum { scaled, scale: 1.0.ldexp(-1074) } }
+  }
+
+  // A deviation can only be negligible if the center is far below `max_small`. Then some square is
+  // over 2^-601, and leaving out all the negligible ones costs under 2^-300 of that.
+  (low, high) = (center - negligible, center + negligible)
+  squared_deviations(block, Compensated.of(center), number => {
+    if (low < number) & (number < high) { center } else { number }
+  })
+}
+
+// Multiplies by a large power of two, as `magnified_squares` does, but keeps the sign.
+inline fn magnified(number: F64, factor: F64) -> F64 {
+  away_from_zero = if number < 0.0 { -F64.smallest_normal() } else { F64.smallest_normal() }
+  lift = if number.abs() < F64.smallest_normal() { away_from_zero } else { 0.0 }
+  (number + lift) * factor - lift * factor
+}
