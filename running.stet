@@ -16,6 +16,10 @@ const block_size = 16_384
 // A block of n numbers adds n + 4 terms to the squares.
 const max_terms_per_number = 5
 
+// The smallest F64. Each number is multiplied by it as it's added, so `sum` counts in these, and
+// `squares` in their squares.
+const quantum = 1.0.ldexp(-1074)
+
 // How many copies of a number there are.
 pub type Frequency = Int where it >= 0
 
@@ -60,7 +64,7 @@ pub fn RunningSummary.add(edit self, number: F64, frequency: Frequency = 1) fail
 
   // Nothing is rounded.
   claim if succeeds {
-    @sum.value() == (old @sum).value() + frequency * quanta(number) * quanta(1.0)
+    @sum.value() == (old @sum).value() + frequency * quanta(number)
       and @squares.value() == (old @squares).value() + frequency * quanta(number) * quanta(number)
       and @is_too_spread == old @is_too_spread
       and identical(@lost, old @lost)
@@ -69,7 +73,7 @@ pub fn RunningSummary.add(edit self, number: F64, frequency: Frequency = 1) fail
   if not number.is_finite() { fail not_finite(number, @count) }
   @check_room(frequency)
 
-  @sum.add_product(number, 1.0, frequency)
+  @sum.add_product(number, quantum, frequency)
   @squares.add_product(number, number, frequency)
   @count += frequency
 }
@@ -130,9 +134,9 @@ fn RunningSummary.add_block(edit self, block: [F64], is_ordinary: Bool) fails Pr
 
   shift: wide.Shift = if sum.scale == 1.0 { 0 } else { shrink_bits }
   for done, part in [sum.scaled.value, sum.scaled.error] {
-    invariant @sum.terms == old @sum.terms + done and @squares.terms == old @squares.terms + done
+    invariant @sum.terms <= old @sum.terms + done and @squares.terms <= old @squares.terms + done
 
-    @sum.add_product(part, 1.0, shift: shift)
+    @sum.add_product(part, quantum, shift: shift)
     @squares.add_product(part, center, shift: shift + 1)
   }
 
@@ -179,7 +183,7 @@ pub fn RunningSummary.total(self) -> F64 fails Problem {
   claim terminates
   claim if succeeds { result.is_finite() } else { fails :overflow }
 
-  rounded_quotient(@sum.units(), one())
+  rounded_quotient(@sum.units(), quanta_in_one())
 }
 
 pub fn RunningSummary.mean(self) -> F64 fails Problem {
@@ -190,7 +194,7 @@ pub fn RunningSummary.mean(self) -> F64 fails Problem {
   }
 
   if @count == 0 { fail :empty }
-  rounded_quotient(@sum.units(), one().mul_int(@count))
+  rounded_quotient(@sum.units(), quanta_in_one().mul_int(@count))
 }
 
 pub fn RunningSummary.population_variance(self) -> F64 fails Problem {
@@ -263,16 +267,14 @@ fn RunningSummary.standard_deviation(self, divisor: Size) -> F64 fails Problem {
   as_spread(as_spread(near_one).sqrt().ldexp(exponent))
 }
 
-// Returns the two halves of (nQ - S²) / (n * divisor). S² has twice the fraction bits, so the rest
-// are shifted to match.
+// Returns the two halves of (nQ - S²) / (n * divisor).
 fn RunningSummary.variance_fraction(self, squares: Integer, divisor: Size) -> (Integer, Integer) {
   sum = @sum.units()
-  spread = squares.mul_int(@count).shl(wide.fraction_bits).sub(sum.mul(sum))
-  (spread, one().mul_int(@count).mul_int(divisor).shl(wide.fraction_bits))
+  spread = squares.mul_int(@count).sub(sum.mul(sum))
+  (spread, Integer.from_int(@count).mul_int(divisor).shl(wide.fraction_bits))
 }
 
-// Returns 1 in a WideSum's units.
-fn one() -> Integer { Integer.from_int(1).shl(wide.fraction_bits) }
+fn quanta_in_one() -> Integer { Integer.from_int(1).shl(1074) }
 
 // Returns the nearest F64. This is the only time that a total, a mean or a variance is rounded.
 fn rounded_quotient(dividend: Integer, divisor: Integer) -> F64 fails Problem {

@@ -43,7 +43,7 @@ fn squares_with_tiny(block: [F64], center: F64) -> Squares {
     // 1 / zoom² is too small for an F64, so it's split in two. That's exact, since each of those
     // squares is a whole number of (2^-1074 * zoom)²s.
     scaled = squares.sum.scaled.scaled_by(1.0.ldexp(1074 - 2 * zoom_bits))
-    return Squares { sum: Sum { scaled, scale: 1.0.ldexp(-1074) } }
+    return Squares { sum: Sum { scaled, scale: quantum } }
   }
 
   // A deviation can only be negligible if the center is far below `max_small`. Then some square is

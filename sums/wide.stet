@@ -2,40 +2,61 @@
 //
 // Every finite F64 is a whole number of 2^-1074ths, so a product of two is a whole number of
 // 2^-2148ths. This keeps that whole number, in a fixed amount of memory.
+//
+// It multiplies in digits of 20 bits, so that adding a product needs no integer of over 53 bits. A
+// script would keep such an integer as a BigInt, and take about fifty times as long.
 
 import big { Integer }
+import hint
 
 // A WideSum counts in units of 2^-fraction_bits.
 pub const fraction_bits = 2 * 1074
 
-const digit_bits = 53
+const digit_bits = 20
+const radix = 1 << digit_bits
 const max_exponent = 2046
 
-// A product may be multiplied by up to 2^max_shift as it's added.
+// A product may be multiplied by up to 2^max_shift as it's added, and by a number of copies.
 const max_shift = 65
 pub type Shift = Int where 0 <= it <= max_shift
+pub type Copies = Int where 0 <= it < radix * radix
 
-// Limb i counts in units of 2^(32i). It's far wider than those 32 bits, so it never has to carry
-// into the next, and an addition touches just two limbs.
-const limb_spacing = 32
-const max_position = 2 * max_exponent + max_shift + digit_bits
-const limb_count = max_position / limb_spacing + 1
+// Limb i counts in units of radix^i. A step adds to seven limbs, from `max_at` at the highest.
+const max_at = (2 * max_exponent + max_shift) / digit_bits + 1
+const limb_count = (max_at + 7 + 3) / 4 * 4  // `units` takes them in fours.
 
-// One product changes a limb by at most `max_step`, so an i128 has room for `max_terms` of them.
-const max_step = i128(1) << (digit_bits + limb_spacing - 1)
+// A step changes a limb by at most `max_step`, so the limbs only have to carry now and then. Even
+// when two sums are joined, no limb passes 2^52.
+const max_step = 4 * radix * radix
+const max_load = 512
+type Load = Int where 0 <= it <= max_load
+
+// `top` has room for this many steps.
 pub const max_terms = 8_000_000_000_000
-pub type TermCount = Int where 0 <= it <= max_terms
 
-pub type WideSum { limbs: [i128; limb_count], pub readonly terms: TermCount }
-  claim every limb in @limbs { -@terms * max_step <= limb <= @terms * max_step }
+pub type WideSum {
+  limbs: [Int; limb_count],
+  top: i128,   // What has been carried out of the last limb.
+  load: Load,  // How many steps' worth a limb may hold.
+  pub readonly terms: ProofOnly<Int>,
+}
+  claim is_within(@limbs, @load)
+  claim @terms <= max_terms
+  claim -(@terms - @load) * max_step <= @top <= (@terms - @load) * max_step
+
+spec fn is_within(limbs: [Int], load: Int) -> Bool {
+  every limb in limbs { -load * max_step <= limb <= load * max_step }
+}
 
 // The sum times 2^fraction_bits.
-pub spec fn WideSum.value(self) -> Int { value_of(@limbs) }
+pub spec fn WideSum.value(self) -> Int { value_of(@limbs) + @top * weight(limb_count) }
 
-spec fn value_of(limbs: [i128]) -> Int {
+spec fn value_of(limbs: [Int]) -> Int {
   last = limbs.last() else return 0
-  value_of(limbs[..limbs.size - 1]) + last * Int(2).power(limb_spacing * (limbs.size - 1))
+  value_of(limbs[..limbs.size - 1]) + last * weight(limbs.size - 1)
 }
+
+spec fn weight(index: Int) -> Int { Int(2).power(digit_bits * index) }
 
 // How many 2^-1074ths a finite float is, as IEEE 754 defines it.
 pub spec fn quanta(number: F64) -> Int {
@@ -48,127 +69,278 @@ pub spec fn quanta(number: F64) -> Int {
 pub fn WideSum.new() -> WideSum {
   claim result.value() == 0 and result.terms == 0
 
-  WideSum { limbs: [i128(0); limb_count], terms: 0 }
+  WideSum { limbs: [0; limb_count], top: 0, load: 0, terms: proof_only(0) }
 }
 
 // Adds `copies` terms, each of which is a * b * 2^shift. The two floats should be finite.
-pub inline fn WideSum.add_product(
-  edit self,
-  a: F64,
-  b: F64,
-  copies: TermCount = 1,
-  shift: Shift = 0,
-) {
-  require @terms + copies <= max_terms
-  claim @terms == old @terms + copies
+pub inline fn WideSum.add_product(edit self, a: F64, b: F64, copies: Copies = 1, shift: Shift = 0) {
+  proved require @terms + copies <= max_terms
+  claim @terms <= old @terms + copies
   claim @value() == (old self).value() + copies * quanta(a) * quanta(b) * Int(2).power(shift)
 
   left = Binary.of(a)
   right = Binary.of(b)
-  product = i128(left.digits) * right.digits
-  position = left.exponent + right.exponent + shift
-  proof splitting(left, right, shift, copies)
-  add_digits(edit @limbs, product & ((1 << digit_bits) - 1), position, copies)
-  add_digits(edit @limbs, product >> digit_bits, position + digit_bits, copies)
-  @terms += copies
+  if copies == 1 {
+    @add_once(left, right, shift)
+  } else if copies > 1 {
+    @add_copies(left, right, copies, shift)
+  }
 }
 
-// Adds copies * digits * 2^position units.
-inline fn add_digits(edit limbs: [i128; limb_count], digits: i128, position: Int, copies: Int) {
-  spec at = position / limb_spacing
+// Each float is lined up with the limbs by itself. That's quicker than `add_copies`, since a square
+// needs it only once, and a constant not at all.
+inline fn WideSum.add_once(edit self, left: Binary, right: Binary, shift: Shift) {
+  proved require @terms + 1 <= max_terms
+  claim @terms == old @terms + 1
+  claim @value() == (old self).value() + left.value() * right.value() * Int(2).power(shift)
 
-  proved require 0 <= position <= max_position and 0 <= copies <= max_terms
-  proved require -(1 << digit_bits) <= digits <= 1 << digit_bits
-  proved require -max_terms * max_step <= limbs[at] - copies * max_step
-  proved require limbs[at] + copies * max_step <= max_terms * max_step
-  claim -copies * max_step <= limbs[at] - (old limbs)[at] <= copies * max_step
+  position = left.exponent + shift
+  at = position / digit_bits + right.exponent / digit_bits
+  @step(at, left.aligned(position), right.aligned(right.exponent))
+  proof power_of_sum(
+    2,
+    digit_bits * (position / digit_bits),
+    digit_bits * (right.exponent / digit_bits),
+  )
+  proof power_of_sum(2, left.exponent, shift)
+}
+
+// The left float makes up for both exponents, which leaves the right room for a digit of `copies`.
+inline fn WideSum.add_copies(edit self, left: Binary, right: Binary, copies: Copies, shift: Shift) {
+  proved require @terms + 2 <= max_terms
+  claim @terms <= old @terms + 2
+  claim @value() == (old self).value() + copies * left.value() * right.value() * Int(2).power(shift)
+
+  position = left.exponent + right.exponent + shift
+  at = position / digit_bits
+  aligned = left.aligned(position)
+  @step(at, aligned, right.times(low_digit(copies)))
+  if copies >= radix { @step(at + 1, aligned, right.times(copies >> digit_bits)) }
+  proof next_weight(at)
+  prove @value() == (old self).value() + copies * right.mantissa() * (aligned.value() * weight(at))
+  proof exponents_add(left, right, shift, copies, aligned.value() * weight(at))
+}
+
+// Adds a * b * radix^at units.
+inline fn WideSum.step(edit self, at: Int, a: Digits, b: Digits) {
+  proved require 0 <= at <= max_at and @terms + 1 <= max_terms
+  claim @terms == old @terms + 1
+  claim @value() == (old self).value() + a.value() * b.value() * weight(at)
+
+  add_to(edit @limbs, at, a.d0 * b.d0)
+  add_to(edit @limbs, at + 1, a.d1 * b.d0 + a.d0 * b.d1)
+  add_to(edit @limbs, at + 2, a.d2 * b.d0 + a.d1 * b.d1 + a.d0 * b.d2)
+  add_to(edit @limbs, at + 3, a.d3 * b.d0 + a.d2 * b.d1 + a.d1 * b.d2 + a.d0 * b.d3)
+  add_to(edit @limbs, at + 4, a.d3 * b.d1 + a.d2 * b.d2 + a.d1 * b.d3)
+  add_to(edit @limbs, at + 5, a.d3 * b.d2 + a.d2 * b.d3)
+  add_to(edit @limbs, at + 6, a.d3 * b.d3)
+  proof next_weights(at)
+  prove is_within(@limbs, @load + 1)
+  prove @value() == (old self).value() + a.value() * b.value() * weight(at)
+
+  @terms = proof_only(@terms + 1)
+  if @load < max_load {
+    @load += 1
+  } else {
+    @top += carry(edit @limbs)
+    @load = 1
+  }
+}
+
+inline fn add_to(edit limbs: [Int; limb_count], at: Int, amount: Int) {
+  proved require 0 <= at < limb_count and -(1 << 52) <= limbs[at] + amount <= 1 << 52
+  claim limbs[at] == (old limbs)[at] + amount
   claim every index in 0..limb_count { index == at or limbs[index] == (old limbs)[index] }
-  claim value_of(limbs) == value_of(old limbs) + copies * digits * Int(2).power(position)
+  claim value_of(limbs) == value_of(old limbs) + amount * weight(at)
 
-  limbs[position / limb_spacing] += digits * (1 << (position % limb_spacing)) * copies
+  limbs[at] += amount
   proof one_limb_changed(old limbs, limbs, at)
-  proof shift_is_power(position % limb_spacing)
-  proof power_of_sum(2, limb_spacing * at, position % limb_spacing)
+}
+
+// Leaves each limb its lowest digit and the rest of the limb below, and returns the rest of the
+// last.
+fn carry(edit limbs: [Int; limb_count]) -> Int {
+  proved require is_within(limbs, 2 * max_load)
+  claim is_within(limbs, 1) and -max_step <= result <= max_step
+  claim value_of(limbs) + result * weight(limb_count) == value_of(old limbs)
+
+  hint.no_inline()
+  var carried = 0
+  for index in 0..limb_count {
+    invariant -(1 << 32) <= carried <= 1 << 32
+    invariant every done in 0..index { -max_step <= limbs[done] <= max_step }
+    invariant every left in index..limb_count { limbs[left] == (old limbs)[left] }
+    invariant value_of(limbs) + carried * weight(index) == value_of(old limbs)
+
+    spec before = limbs
+    limb = limbs[index]
+    limbs[index] = low_digit(limb) + carried
+    carried = limb >> digit_bits
+    proof one_limb_changed(before, limbs, index)
+    proof next_weight(index)
+  }
+
+  carried
 }
 
 pub fn WideSum.join(edit self, other: WideSum) {
-  require @terms + other.terms <= max_terms
+  proved require @terms + other.terms <= max_terms
   claim @terms == old @terms + other.terms
   claim @value() == (old self).value() + other.value()
 
   for index in 0..limb_count { @limbs[index] += other.limbs[index] }
   proof limbs_added(old @limbs, other.limbs, @limbs)
-  @terms += other.terms
+  @top += other.top
+  @terms = proof_only(@terms + other.terms)
+  if @load + other.load <= max_load {
+    @load += other.load
+  } else {
+    @top += carry(edit @limbs)
+    @load = 1
+  }
 }
 
-// Returns the sum times 2^fraction_bits, which is a whole number.
+// Returns the sum times 2^fraction_bits, which is a whole number. Adding to an Integer is slow, so
+// the limbs go in four at a time.
 pub fn WideSum.units(self) -> Integer {
   claim result.value() == @value()
 
-  var units = Integer.from_int(0)
-  for index, limb in @limbs {
-    invariant units.value() == value_of(@limbs[..index])
+  var units = Integer.from_i128(@top).shl(limb_count * digit_bits)
+  proof same_power(limb_count * digit_bits)
+  for group in 0..limb_count / 4 {
+    invariant units.value() == value_of(@limbs[..4 * group]) + @top * weight(limb_count)
 
-    proof same_power(index * limb_spacing)
-    if limb != 0 {
-      units = units.add(Integer.from_i128(limb).shl(index * limb_spacing))
+    at = 4 * group
+    upper = @limbs[at + 2] + radix * i128(@limbs[at + 3])
+    four = @limbs[at] + radix * (@limbs[at + 1] + radix * upper)
+    proof same_power(at * digit_bits)
+    proof four_more_limbs(@limbs, at)
+    if four != 0 {
+      units = units.add(Integer.from_i128(four).shl(at * digit_bits))
     }
   }
 
   units
 }
 
-// Stands for digits * 2^(exponent - 1074).
-type Binary { digits: Digits, exponent: Exponent }
-type Digits = Int where -(1 << digit_bits) < it < 1 << digit_bits
+// A float's mantissa is in two parts, so that each has room to be multiplied by a digit.
+type Binary { sign: Sign, low: Digit, high: High, exponent: Exponent }
+type Sign = Int where -1 <= it <= 1
+type High = Int where 0 <= it < 1 << (53 - digit_bits)
 type Exponent = Int where 0 <= it <= max_exponent
 
+spec fn Binary.mantissa(self) -> Int { @sign * (@low + radix * @high) }
+spec fn Binary.value(self) -> Int { @mantissa() * Int(2).power(@exponent) }
+
 inline fn Binary.of(number: F64) -> Binary {
-  claim result.digits * Int(2).power(result.exponent) == quanta(number)
+  claim result.value() == quanta(number)
 
   bits = number.bits()
-  fraction = Int(bits & ((1 << 52) - 1))
   biased = Int((bits >> 52) & 0x7ff)
 
   // A subnormal number has no leading 1, and the same exponent as the smallest normal one.
-  magnitude = if biased == 0 { fraction } else { fraction + (1 << 52) }
+  leading = min(biased, 1)
   Binary {
-    digits: if bits >> 63 == 0 { magnitude } else { -magnitude },
-    exponent: max(biased - 1, 0),
+    sign: 1 - 2 * Int(bits >> 63),
+    low: Int(bits & (radix - 1)),
+    high: Int((bits >> digit_bits) & 0xffff_ffff) + leading * (1 << 32),
+    exponent: biased - leading,
   }
 }
 
-proof fn one_limb_changed(before: [i128], after: [i128], at: Int) {
+// Returns the digits of mantissa * 2^position, from the limb that has that position.
+inline fn Binary.aligned(self, position: Int) -> Digits {
+  proved require position >= 0
+  claim result.value() * weight(position / digit_bits) == @mantissa() * Int(2).power(position)
+
+  proof shift_is_power(position % digit_bits)
+  proof power_of_sum(2, digit_bits * (position / digit_bits), position % digit_bits)
+
+  // A script shifts a u32 directly, but would call its slow `**` for an Int.
+  @times(Int(u32(1) << (position % digit_bits)))
+}
+
+inline fn Binary.times(self, factor: Digit) -> Digits {
+  claim result.value() == @mantissa() * factor
+
+  signed = @sign * factor
+  low = @low * signed
+  high = @high * signed + (low >> digit_bits)
+  Digits {
+    d0: low_digit(low),
+    d1: low_digit(high),
+    d2: low_digit(high >> digit_bits),
+    d3: high >> (2 * digit_bits),
+  }
+}
+
+type Digits { d0: Digit, d1: Digit, d2: Digit, d3: SignedDigit }
+type Digit = Int where 0 <= it < radix
+type SignedDigit = Int where -radix < it < radix
+
+spec fn Digits.value(self) -> Int { @d0 + radix * (@d1 + radix * (@d2 + radix * @d3)) }
+
+inline fn low_digit(number: Int) -> Digit { number & (radix - 1) }
+
+proof fn exponents_add(left: Binary, right: Binary, shift: Shift, copies: Int, moved: Int) {
+  require moved == left.mantissa() * Int(2).power(left.exponent + right.exponent + shift)
+  claim copies * right.mantissa() * moved
+    == copies * left.value() * right.value() * Int(2).power(shift)
+
+  power_of_sum(2, left.exponent + right.exponent, shift)
+  power_of_sum(2, left.exponent, right.exponent)
+}
+
+proof fn next_weight(at: Int) {
+  require at >= 0
+  claim weight(at + 1) == radix * weight(at)
+
+  power_of_sum(2, digit_bits * at, digit_bits)
+}
+
+proof fn next_weights(at: Int) {
+  require at >= 0
+  claim weight(at + 1) == radix * weight(at) and weight(at + 2) == radix * weight(at + 1)
+  claim weight(at + 3) == radix * weight(at + 2) and weight(at + 4) == radix * weight(at + 3)
+  claim weight(at + 5) == radix * weight(at + 4) and weight(at + 6) == radix * weight(at + 5)
+
+  next_weight(at)
+  next_weight(at + 1)
+  next_weight(at + 2)
+  next_weight(at + 3)
+  next_weight(at + 4)
+  next_weight(at + 5)
+}
+
+proof fn four_more_limbs(limbs: [Int], at: Int) {
+  require 0 <= at <= limbs.size - 4
+
+  spec four = limbs[at] + radix * (limbs[at + 1] + radix * (limbs[at + 2] + radix * limbs[at + 3]))
+  claim value_of(limbs[..at + 4]) == value_of(limbs[..at]) + four * weight(at)
+
+  next_weights(at)
+  prove value_of(limbs[..at + 1]) == value_of(limbs[..at]) + limbs[at] * weight(at)
+  prove value_of(limbs[..at + 2]) == value_of(limbs[..at + 1]) + limbs[at + 1] * weight(at + 1)
+  prove value_of(limbs[..at + 3]) == value_of(limbs[..at + 2]) + limbs[at + 2] * weight(at + 2)
+  prove value_of(limbs[..at + 4]) == value_of(limbs[..at + 3]) + limbs[at + 3] * weight(at + 3)
+}
+
+proof fn one_limb_changed(before: [Int], after: [Int], at: Int) {
   require 0 <= at < before.size, after.size == before.size
   require every index in 0..before.size { index == at or after[index] == before[index] }
-  claim value_of(after)
-    == value_of(before) + (after[at] - before[at]) * Int(2).power(limb_spacing * at)
+  claim value_of(after) == value_of(before) + (after[at] - before[at]) * weight(at)
 
   last = before.size - 1
   if at < last { one_limb_changed(before[..last], after[..last], at) }
 }
 
-proof fn limbs_added(a: [i128], b: [i128], both: [i128]) {
+proof fn limbs_added(a: [Int], b: [Int], both: [Int]) {
   require a.size == both.size, b.size == both.size
   require every index in 0..both.size { both[index] == a[index] + b[index] }
   claim value_of(both) == value_of(a) + value_of(b)
 
   last = both.size - 1
   if last >= 0 { limbs_added(a[..last], b[..last], both[..last]) }
-}
-
-// A product's low digits and its high digits add up to all of it.
-proof fn splitting(left: Binary, right: Binary, shift: Shift, copies: Int) {
-  spec product = left.digits * right.digits
-  spec position = left.exponent + right.exponent + shift
-  claim copies * product.floor_mod(1 << digit_bits) * Int(2).power(position)
-      + copies * product.floor_div(1 << digit_bits) * Int(2).power(position + digit_bits)
-    == copies * (left.digits * Int(2).power(left.exponent))
-      * (right.digits * Int(2).power(right.exponent)) * Int(2).power(shift)
-
-  power_of_sum(2, position, digit_bits)
-  power_of_sum(2, left.exponent + right.exponent, shift)
-  power_of_sum(2, left.exponent, right.exponent)
 }
 
 // The package `big` has its own definition of a power.

@@ -32,10 +32,33 @@ test "a sum of products loses nothing" (terms: List<Term>) {
   expect sum.exactly().equals(expected)
 }
 
+// Each digit of the largest F64 is full, and it stays so if its exponent is one that needs no
+// shift.
+fn fullest_term() -> Term {
+  a = each(
+    largest,
+    -largest,
+    largest.ldexp(-5),
+    F64.smallest_normal(),
+    -F64.smallest_normal().nextafter(0.0),
+  )
+  Term { a, b: each(largest, largest.ldexp(-5), 5e-324), copies: 1, shift: each(33..=max_shift) }
+}
+
 test "the most terms fit, wherever they fall in a limb" {
-  a = each(largest, -largest, F64.smallest_normal(), -F64.smallest_normal().nextafter(0.0))
-  term = Term { a, b: each(largest, 5e-324), copies: 1, shift: each(33..=max_shift) }
+  term = fullest_term()
   var sum = WideSum.new()
-  sum.add_product(term.a, term.b, max_terms, term.shift)
+  for _ in 0..8 { sum.add_product(term.a, term.b, max_terms / 8, term.shift) }
   expect sum.exactly().equals(term.exactly().times(Exact.of_int(max_terms)))
+}
+
+test "carrying loses nothing, and keeps each limb small enough for a script" {
+  term = fullest_term()
+  var sum = WideSum.new()
+  for _ in 0..2 * max_load - 1 { sum.add_product(term.a, term.b, 1, term.shift) }
+  expect sum.limbs.all(limb => limb.abs() <= 1 << 51)
+
+  for _ in 0..30 { sum.join(sum) }
+  expect sum.limbs.all(limb => limb.abs() <= 1 << 51)
+  expect sum.exactly().equals(term.exactly().times(Exact.of_int((2 * max_load - 1) << 30)))
 }
