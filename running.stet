@@ -132,24 +132,42 @@ fn RunningSummary.add_block(edit self, block: [F64], is_ordinary: Bool) fails Pr
     squares_with_tiny(block, center)
   }
 
-  shift: wide.Shift = if sum.scale == 1.0 { 0 } else { shrink_bits }
-  for done, part in [sum.scaled.value, sum.scaled.error] {
-    invariant @sum.terms <= old @sum.terms + done and @squares.terms <= old @squares.terms + done
-
-    @sum.add_product(part, quantum, shift: shift)
-    @squares.add_product(part, center, shift: shift + 1)
-  }
-
-  @squares.add_product(-center, center, block.size)
-  if deviations.scaled.is_finite() {
-    @squares.add_product(deviations.scaled.value, deviations.scale)
-    @squares.add_product(deviations.scaled.error, deviations.scale)
-  } else {
+  if not deviations.scaled.is_finite() {
     @is_too_spread = true
     if rescaled is some(:reduced(whole)) { @lost = @lost.plus(whole) }
   }
 
-  @count += block.size
+  // With constant scales, the usual case takes far fewer multiplications.
+  if sum.scale == 1.0 and deviations.scale == 1.0 {
+    @add_passes(block.size, Sum { scaled: sum.scaled }, center, Sum { scaled: deviations.scaled })
+  } else {
+    @add_passes(block.size, sum, center, deviations)
+  }
+}
+
+// Adds s to the sum, and R + 2cs - nc² to the squares. An R that has overflowed is left out.
+inline fn RunningSummary.add_passes(
+  edit self,
+  count: Size,
+  sum: Sum,
+  center: F64,
+  deviations: Sum,
+) {
+  proved require 1 <= count <= max_count - @count
+  claim @count == old @count + count
+
+  shift: wide.Shift = if sum.scale == 1.0 { 0 } else { shrink_bits }
+  @sum.add_product(sum.scaled.value, quantum, shift: shift)
+  @sum.add_product(sum.scaled.error, quantum, shift: shift)
+  @squares.add_product(center, sum.scaled.value, shift: shift + 1)
+  @squares.add_product(center, sum.scaled.error, shift: shift + 1)
+  @squares.add_product(-center, center, count)
+  if deviations.scaled.is_finite() {
+    @squares.add_product(deviations.scaled.value, deviations.scale)
+    @squares.add_product(deviations.scaled.error, deviations.scale)
+  }
+
+  @count += count
 }
 
 // Adds all the numbers that another running summary holds.
