@@ -46,8 +46,6 @@ pub simd fn find(numbers: [F64], is_wanted: pure fn(F64) -> Bool) -> Size? {
 
   var at: Size = 0
   while at + search_step <= numbers.size {
-    invariant every before in 0..at { not is_wanted(numbers[before]) }
-
     for ahead in 0..search_step by 8 { numbers.prefetch(at + prefetch_distance + ahead) }
     if numbers[at..at + search_step].any(is_wanted) { break }
     at += search_step

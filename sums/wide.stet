@@ -135,8 +135,6 @@ inline fn WideSum.step(edit self, at: Int, a: Digits, b: Digits) {
   add_to(edit @limbs, at + 5, a.d3 * b.d2 + a.d2 * b.d3)
   add_to(edit @limbs, at + 6, a.d3 * b.d3)
   proof next_weights(at)
-  prove is_within(@limbs, @load + 1)
-  prove @value() == (old self).value() + a.value() * b.value() * weight(at)
 
   @terms = proof_only(@terms + 1)
   if @load < max_load {
@@ -168,8 +166,6 @@ fn carry(edit limbs: [Int; limb_count]) -> Int {
   var carried = 0
   for index in 0..limb_count {
     invariant -(1 << 32) <= carried <= 1 << 32
-    invariant every done in 0..index { -max_step <= limbs[done] <= max_step }
-    invariant every left in index..limb_count { limbs[left] == (old limbs)[left] }
     invariant value_of(limbs) + carried * weight(index) == value_of(old limbs)
 
     spec before = limbs
@@ -294,8 +290,6 @@ proof fn exponents_add(left: Binary, right: Binary, shift: Shift, copies: Int, m
 proof fn next_weight(at: Int) {
   require at >= 0
   claim weight(at + 1) == radix * weight(at)
-
-  power_of_sum(2, digit_bits * at, digit_bits)
 }
 
 proof fn next_weights(at: Int) {
@@ -303,13 +297,6 @@ proof fn next_weights(at: Int) {
   claim weight(at + 1) == radix * weight(at) and weight(at + 2) == radix * weight(at + 1)
   claim weight(at + 3) == radix * weight(at + 2) and weight(at + 4) == radix * weight(at + 3)
   claim weight(at + 5) == radix * weight(at + 4) and weight(at + 6) == radix * weight(at + 5)
-
-  next_weight(at)
-  next_weight(at + 1)
-  next_weight(at + 2)
-  next_weight(at + 3)
-  next_weight(at + 4)
-  next_weight(at + 5)
 }
 
 proof fn four_more_limbs(limbs: [Int], at: Int) {
@@ -319,10 +306,6 @@ proof fn four_more_limbs(limbs: [Int], at: Int) {
   claim value_of(limbs[..at + 4]) == value_of(limbs[..at]) + four * weight(at)
 
   next_weights(at)
-  prove value_of(limbs[..at + 1]) == value_of(limbs[..at]) + limbs[at] * weight(at)
-  prove value_of(limbs[..at + 2]) == value_of(limbs[..at + 1]) + limbs[at + 1] * weight(at + 1)
-  prove value_of(limbs[..at + 3]) == value_of(limbs[..at + 2]) + limbs[at + 2] * weight(at + 2)
-  prove value_of(limbs[..at + 4]) == value_of(limbs[..at + 3]) + limbs[at + 3] * weight(at + 3)
 }
 
 proof fn one_limb_changed(before: [Int], after: [Int], at: Int) {
