@@ -417,9 +417,7 @@ const boundless = 1.0.ldexp(1025 + 2 * shrink_bits - 2 * zoom_bits)
 // search for that square costs none either, since the sums start about where it ended.
 fn squared_deviations(numbers: [F64], center: Compensated, term: pure fn(F64) -> F64) -> Squares {
   zero = Sum { scaled: Compensated.of(0.0) }
-  start = first_deviating(numbers, center, term) else return Squares { sum: zero }
-  first = deviation(term(numbers[start]), center)
-  rest = lanes.after_zeros(numbers, start)
+  (first, rest) = first_deviation(numbers, center, term) else return Squares { sum: zero }
 
   min_sum = F64(numbers.size) * min_mean_square
   var rescaled: Rescaled? = none
@@ -445,11 +443,18 @@ fn squared_deviations(numbers: [F64], center: Compensated, term: pure fn(F64) ->
   Squares { sum: Sum { scaled, scale: 1.0 / square(shrink) }, rescaled: :reduced(reduced) }
 }
 
-// Finds the first number whose deviation isn't 0. It's nearly always the very first, which saves a
-// call.
-inline fn first_deviating(numbers: [F64], center: Compensated, term: pure fn(F64) -> F64) -> Size? {
-  if deviation(term(try numbers.first()), center) != 0.0 { return 0 }
-  lanes.find(numbers, number => deviation(term(number), center) != 0.0)
+// Returns the first deviation that isn't 0, and the part of the list that the sums still need. It's
+// nearly always the very first, which saves a call.
+inline fn first_deviation(
+  numbers: [F64],
+  center: Compensated,
+  term: pure fn(F64) -> F64,
+) -> (F64, [F64])? {
+  first = deviation(term(try numbers.first()), center)
+  if first != 0.0 { return (first, numbers) }
+
+  index = try lanes.find(numbers, number => deviation(term(number), center) != 0.0)
+  (deviation(term(numbers[index]), center), lanes.after_zeros(numbers, index))
 }
 
 // Multiplying a subnormal number is many times slower, so it's raised to a normal one, and what was

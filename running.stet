@@ -73,8 +73,15 @@ pub fn RunningSummary.add(edit self, number: F64, frequency: Frequency = 1) fail
   if not number.is_finite() { fail not_finite(number, @count) }
   @check_room(frequency)
 
-  @sum.add_product(number, quantum, frequency)
-  @squares.add_product(number, number, frequency)
+  // In a branch of their own, a single number's two products share the work of finding its digits.
+  if frequency == 1 {
+    @sum.add_product(number, quantum)
+    @squares.add_product(number, number)
+  } else {
+    @sum.add_product(number, quantum, frequency)
+    @squares.add_product(number, number, frequency)
+  }
+
   @count += frequency
 }
 

@@ -64,9 +64,13 @@ pub simd fn answers(numbers: [F64]) -> Answers? {
   claim if result is some(found) { are_finite(numbers) and found.has_finite_total_and_mean() }
   tested claim if result is some(found) { not found.has_negative_variance() }
 
-  if not lane_count <= numbers.size <= max_size or are_too_close(numbers) { return none }
+  if not lane_count <= numbers.size <= max_size { return none }
+  if numbers.size > max_cheap_size and are_too_close(numbers) { return none }
   answers_from(numbers.size, tally_numbers(numbers), center => tally_squares(numbers, center))
 }
+
+// Up to this size, a wasted try costs so little that it isn't worth looking out for.
+const max_cheap_size = 128
 
 const reach_per_number = F64(doubt_budget).ldexp(-53)
 
@@ -80,8 +84,8 @@ inline fn are_too_close(numbers: [F64]) -> Bool {
   reach = max(numbers[0].abs(), min_doubt) * F64(numbers.size) * reach_per_number
   (low, high) = (numbers[0] - reach, numbers[0] + reach)
 
-  // The second number nearly always settles it.
-  low <= numbers[1] <= high
+  // The second number nearly always settles it. Either half alone would be hard to predict.
+  (low <= numbers[1]) & (numbers[1] <= high)
     and lanes.find(numbers, number => (number < low) | (number > high)) is none
 }
 
@@ -114,14 +118,24 @@ inline fn answers_from(
   sum = sum_estimate(numbers, count)
   center = try sum.divided_by(F64(count)).recentered()
   rounded_sum = try sum.rounded()
-  (scale, unit) = if needs_lens(center) { (lens, 1.0 / (lens * lens)) } else { (1.0, 1.0) }
-  squares = squares_estimate(squares_around(center), center, count, scale)
-  Answers {
-    total: rounded_sum,
-    mean: center.value,
-    population_variance: unit * try squares.divided_by(F64(count)).rounded(),
-    sample_variance: unit * try squares.divided_by(F64(count - 1)).rounded(),
+
+  // Each branch has a constant scale, which is quicker than choosing one.
+  (population_variance, sample_variance) = if needs_lens(center) {
+    try variances(squares_around(center), center, count, lens)
+  } else {
+    try variances(squares_around(center), center, count, 1.0)
   }
+
+  Answers { total: rounded_sum, mean: center.value, population_variance, sample_variance }
+}
+
+// Returns the population's and the sample's, from deviations that were multiplied by `scale`.
+inline fn variances(tallied: Tally, center: Estimate, count: Size, scale: F64) -> (F64, F64)? {
+  squares = squares_estimate(tallied, center, count, scale)
+  unit = 1.0 / (scale * scale)
+  population = try squares.divided_by(F64(count)).rounded()
+  sample = try squares.divided_by(F64(count - 1)).rounded()
+  (unit * population, unit * sample)
 }
 
 // Numbers whose magnitudes come to less than this have a variance that `underflow_margin` hides.
@@ -153,23 +167,27 @@ inline fn tally_squares(numbers: [F64], center: Estimate) -> Tally {
   require numbers.size >= lane_count
 
   if needs_lens(center) {
-    tally_scaled_squares(numbers, center, lens)
+    tally_scaled_squares(numbers, center, distance => distance * lens)
   } else {
-    tally_scaled_squares(numbers, center, 1.0)
+    tally_scaled_squares(numbers, center, distance => distance)
   }
 }
 
 // The full calculation rounds each deviation and each square, so this rounds them in the same way.
 // It has the same center value, but only a range for the center's correction. So it tries both ends
 // of that range, and adds up the gaps between their squares on the side. Nearly every gap is 0.
-inline fn tally_scaled_squares(numbers: [F64], center: Estimate, scale: F64) -> Tally {
+inline fn tally_scaled_squares(
+  numbers: [F64],
+  center: Estimate,
+  scaled: pure fn(F64) -> F64,
+) -> Tally {
   require numbers.size >= lane_count
 
-  low = (center.error - center.doubt) * scale
-  high = (center.error + center.doubt) * scale
+  low = scaled(center.error - center.doubt)
+  high = scaled(center.error + center.doubt)
   tally(numbers, number => {
-    from_low = (number - center.value) * scale - low
-    from_high = (number - center.value) * scale - high
+    from_low = scaled(number - center.value) - low
+    from_high = scaled(number - center.value) - high
     (from_low * from_low, (from_low * from_low - from_high * from_high).abs())
   })
 }

@@ -128,7 +128,7 @@ test "it covers the tally's own loss too, even if the center is certain" (seed: 
 }
 
 fn unscaled_squares(numbers: [F64], center: Estimate) -> Estimate {
-  squares_estimate(tally_scaled_squares(numbers, center, 1.0), center, numbers.size, 1.0)
+  squares_estimate(tally_scaled_squares(numbers, center, x => x), center, numbers.size, 1.0)
 }
 
 fn expect_squares_covered(numbers: [F64], center: Estimate) {

@@ -7,7 +7,6 @@
 // script would keep such an integer as a BigInt, and take about fifty times as long.
 
 import big { Integer }
-import hint
 
 // A WideSum counts in units of 2^-fraction_bits.
 pub const fraction_bits = 2 * 1074
@@ -162,7 +161,6 @@ fn carry(edit limbs: [Int; limb_count]) -> Int {
   claim is_within(limbs, 1) and -max_step <= result <= max_step
   claim value_of(limbs) + result * weight(limb_count) == value_of(old limbs)
 
-  hint.no_inline()
   var carried = 0
   for index in 0..limb_count {
     invariant -(1 << 32) <= carried <= 1 << 32
