@@ -7,6 +7,9 @@ import unix { Process }
 const max_rounds = 30
 const min_rounds = 3
 
+// Quick rounds go on for this long too, since a busy spell can outlast `max_rounds` of them.
+const patience = 20s
+
 pub data TooSlow { what: Text, took: Duration, allowed: Duration }
 
 // Fails unless `work` takes at most this long.
@@ -28,8 +31,10 @@ pub fn check_ratio<E>(
   work: fn() -> F64 fails E,
   baseline: fn() -> F64 fails E,
 ) fails E | TooSlow {
-  var took = 1h, baseline_took = 1h
-  for round in 1..=max_rounds {
+  deadline = Clock.monotonic() + patience
+  var took = 1h, baseline_took = 1h, round = 0
+  while round < max_rounds or Clock.monotonic() < deadline {
+    round += 1
     baseline_took = min(baseline_took, time(baseline))
     took = min(took, time(work))
     if round >= min_rounds and took * 100 <= baseline_took * percent { return }

@@ -1,8 +1,8 @@
 // Checks that a long run of a list's own mean doesn't slow its summary down.
 
 import careful_sums { summarize }
-import ../tests/stopwatch { check_ratio }
-import ../tests/truth { Truth }
+import ../../tests/stopwatch { check_ratio }
+import ../../tests/truth { Truth }
 
 const count = 20_000_000
 

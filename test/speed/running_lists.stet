@@ -2,7 +2,7 @@
 // `summarize` takes all of their numbers, whatever their sizes.
 
 import careful_sums { RunningSummary, summarize }
-import ../tests/stopwatch { check_ratio }
+import ../../tests/stopwatch { check_ratio }
 
 const list_size = 10_000
 const allowed_percent = 300

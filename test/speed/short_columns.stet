@@ -2,7 +2,7 @@
 // shortest that don't.
 
 import careful_sums { summarize }
-import ../tests/stopwatch { check_ratio }
+import ../../tests/stopwatch { check_ratio }
 
 const with_shortcut = 2_048
 const without_shortcut = 2_049
