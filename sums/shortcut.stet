@@ -113,7 +113,7 @@ inline fn answers_from(
   numbers: Tally,
   squares_around: fn(Estimate) -> Tally,
 ) -> Answers? {
-  if numbers.side < min_magnitudes { return none }
+  if not min_magnitudes <= numbers.side <= max_magnitudes { return none }
 
   sum = sum_estimate(numbers, count)
   center = try sum.divided_by(F64(count)).recentered()
@@ -140,6 +140,9 @@ inline fn variances(tallied: Tally, center: Estimate, count: Size, scale: F64) -
 
 // Numbers whose magnitudes come to less than this have a variance that `underflow_margin` hides.
 const min_magnitudes = 1.0.ldexp(-480)
+
+// Above this, the center's doubt reaches the last place of any deviation whose square fits.
+const max_magnitudes = 1.0.ldexp(560)
 
 // A number that's equal to the center has the center's doubt for its deviation. If that's below
 // `min_doubt`, its square or that square's errors may be subnormal, which is many times slower. So

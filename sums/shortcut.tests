@@ -158,3 +158,15 @@ test "so is a list whose standard deviations need a rescaled sum" (shape: Shape,
   numbers = samples.scaled(shape, 20, seed, each(-1000, -540, -505, 570, 1000))
   expect answers(numbers) is none and parallel_answers(numbers) is none
 }
+
+test "beyond `max_magnitudes`, the squares would have given no answer" (seed: Int) {
+  var rng = random.new(seed)
+  for spread_exponent in -52..=0 {
+    count = rng.between(8, 200)
+    size = max_magnitudes / F64(count)
+    numbers = List.filled_by(count, _ => size * (1.0 + rng.float().ldexp(spread_exponent)))
+    sum = sum_estimate(tally_numbers(numbers), count)
+    center = sum.divided_by(F64(count)).recentered() else continue
+    expect variances(tally_squares(numbers, center), center, count, 1.0) is none
+  }
+}
