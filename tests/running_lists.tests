@@ -85,6 +85,14 @@ test "lists whose squares underflow are accurate, and never give a negative vari
   expect is_right(summary, Truth.of(numbers))
 }
 
+test "a column that's typed in and the same column pasted may total differently" {
+  column = [1e40, 1e20, 1.0, -1e40, -1e20]
+  var typed = RunningSummary.new()
+  for number in column { typed.add(number) }
+  expect typed.total() == 1.0
+  expect summary_of(column).total() == 0.0 and careful_sums.total(column) == 0.0
+}
+
 test "pairs of specks keep their variance and their standard deviation" {
   summary = summary_of(List.filled_by(10_000, i => if i % 2 == 0 { 1e-160 } else { -1e-160 }))
   expect summary.total().bits() == 0 and summary.mean().bits() == 0
