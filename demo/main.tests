@@ -34,6 +34,18 @@ test "the report says why one number has no sample's answers" {
     """
 }
 
+test "the report of no numbers has only a count and a total" {
+  expect report(careful_sums.summarize([])) == """
+    count                          0
+    total                          0
+    mean                           none, since there are no numbers
+    population variance            none, since there are no numbers
+    sample variance                none, since there are no numbers
+    population standard deviation  none, since there are no numbers
+    sample standard deviation      none, since there are no numbers
+    """
+}
+
 test "words are read as numbers" {
   expect parse("-1e100") == -1e100
   expect parse("nan").is_nan()

@@ -126,6 +126,45 @@ test "numbers with frequencies get accurate answers" (shape: Shape, seed: Int, c
   }
 }
 
+test "frequencies count in full on both sides of 2^20, where they take a second digit" {
+  var summary = RunningSummary.new()
+  summary.add(3.0, frequency: 1_048_575)
+  summary.add(3.0)
+  summary.add(-1.0, frequency: 1_048_576)
+  expect summary.count == 2_097_152 and summary.total() == 2_097_152.0 and summary.mean() == 1.0
+  expect summary.population_variance() == 4.0 and summary.population_standard_deviation() == 2.0
+}
+
+test "negative subnormal numbers get the whole list's answers, singly or as a list" {
+  numbers = [-5e-324, -1.5e-323]
+  running = either_way(numbers)
+  expect running.total() == -2e-323 and running.mean() == -1e-323
+  expect_variances(running, 0.0, 0.0)
+  expect running.population_standard_deviation() == 5e-324
+  expect running.sample_standard_deviation() == 5e-324
+
+  whole = careful_sums.summarize(numbers)
+  expect whole.total() == -2e-323 and whole.mean() == -1e-323
+  expect whole.population_variance().bits() == 0 and whole.sample_variance().bits() == 0
+  expect whole.population_standard_deviation() == 5e-324
+  expect whole.sample_standard_deviation() == 5e-324
+}
+
+test "squares that are too large for a variance are kept through a join and a refusal" {
+  var summary = RunningSummary.new()
+  summary.add(0.0, frequency: 6)
+  summary.join(as_a_list([1e200, -1e200]))
+  if each(false, true) {
+    expect summary.add_all([1e300, -1e300, F64.nan()]) fails :not_a_number(10)
+  }
+
+  expect summary.count == 8 and summary.total() == 0.0 and summary.mean() == 0.0
+  expect summary.population_variance() fails :overflow
+  expect summary.sample_variance() fails :overflow
+  expect summary.population_standard_deviation() == 5e199
+  expect summary.sample_standard_deviation() == 5.345224838248488e199
+}
+
 test "two running summaries join either way round, and the other is unchanged" {
   low = either_way([1e16, 1e16 + 2.0])
   high = either_way([1e16 + 2.0, 1e16 + 4.0])

@@ -109,6 +109,36 @@ test "tiny numbers among larger ones are accurate, and have the whole list's tot
   expect summary.total() == careful_sums.total(numbers)
 }
 
+test "a tiny number in a list doesn't cost it the squares of its small ones" {
+  summary = summary_of([1e-90, -1e-90, 1e-95, -1e-95, 1e-200])
+  expect summary.total() == 1e-200
+  expect summary.population_variance() == 4.0000000004e-181
+  expect summary.sample_variance() == 5.0000000005e-181
+}
+
+test "among larger numbers, a deviation is left out just if it's below 2^-466" {
+  // The other squares come to 2 and half of its last place, so any more rounds the variance up.
+  is_kept = each(true, false)
+  speck = if is_kept { 1.0.ldexp(-466) } else { 1.0.ldexp(-466).nextafter(0.0) }
+  var summary = summary_of([1.0, -1.0, speck, -speck])
+  summary.add(1.0.ldexp(-27), frequency: 2)
+  summary.add((-1.0).ldexp(-27), frequency: 2)
+  expect summary.population_variance() == if is_kept { 0.25.nextafter(1.0) } else { 0.25 }
+}
+
+test "a tiny number in a block of its own is all of the total, as it is of the whole list's" {
+  numbers = List.filled_by(2 * 8_192, i => if i % 2 == 0 { 1.0 } else { -1.0 }) + [1e-300]
+  running = summary_of(numbers)
+  expect running.total() == 1e-300 and running.mean() == 6.103143118706134e-305
+  expect running.population_variance() == 0.9999389685688129
+  expect running.sample_variance() == 1.0 and running.sample_standard_deviation() == 1.0
+
+  whole = careful_sums.summarize(numbers)
+  expect whole.total() == 1e-300 and whole.mean() == 6.103143118706134e-305
+  expect whole.population_variance() == 0.9999389685688129
+  expect whole.sample_variance() == 1.0 and whole.sample_standard_deviation() == 1.0
+}
+
 test "a list's rounded squares aren't magnified by many copies of its mean" (seed: Int, more: u8) {
   numbers = samples.make(each(Shape.clustered, :positive), Int(more) + 2, seed)
   var summary = summary_of(numbers)
@@ -147,22 +177,16 @@ test "the same lists give the same bits everywhere" {
   expect digest == 10_981_014_945_255_940_322
 }
 
-// The expected value is what the package has always given. Only the spreads of lists that have
-// deviations below 1e-140 are free to move within their bounds.
+// The bounds would allow other bits, but an app's answers mustn't move when it's rebuilt.
 test "lists of every magnitude keep their bits" {
   var digest = u64(0)
   for shape in Shape.all {
     for exponent in -1074..=1024 by 3 {
-      var summary = RunningSummary.new(), may_move = false
-      for list in samples.scaled(shape, 20, exponent, exponent).chunks(7) {
-        summary.add_all(list)
-        mean = careful_sums.mean(list)
-        may_move = may_move or list.any(number => 0.0 < (number - mean).abs() < 1e-140)
-      }
+      var summary = RunningSummary.new()
+      for list in samples.scaled(shape, 20, exponent, exponent).chunks(7) { summary.add_all(list) }
 
       total = summary.total() catch :overflow { F64.infinity() }
       for answer in [total, summary.mean()] { digest = digest *% 31 +% answer.bits() }
-      if may_move { continue }
 
       population = summary.population_variance() catch :overflow { F64.infinity() }
       sample = summary.sample_variance() catch :overflow { F64.infinity() }
@@ -173,5 +197,5 @@ test "lists of every magnitude keep their bits" {
     }
   }
 
-  expect digest == 8_040_778_898_075_931_776
+  expect digest == 2_648_595_720_818_869_898
 }

@@ -35,6 +35,15 @@ test "a large offset doesn't change a variance" {
   expect sample_variance([4.0, 7.0, 13.0, 16.0].map(number => number + offset)) == 30.0
 }
 
+test "consecutive numbers get exact answers on both sides of the sizes where the route changes" {
+  (count, variance) =
+    each((128, 1_376.0), (129, 1_397.5), (299_999, 7_499_975_000.0), (300_000, 7_500_025_000.0))
+  numbers = List.filled_by(count, i => 1e15 + F64(i + 1))
+  for summary in [summarize(numbers), careful_sums.parallel_summarize(numbers)] {
+    expect summary.mean() == 1e15 + F64(count + 1) / 2.0 and summary.sample_variance() == variance
+  }
+}
+
 test "deviations are measured from a mean that falls between two floats" {
   expect population_variance([1e16, 1e16 + 2.0]) == 1.0
 }
