@@ -14,10 +14,11 @@ must not panic
 
 import big { Integer }
 import ./sums/compensated { Compensated, are_finite }
+import ./sums/full { Answers, Sum, are_moderate, not_finite, shrink_bits }
 import ./sums/lanes
-import ./sums/moderate
-import ./sums/rescaled { Rescaled, zoom, zoom_bits }
-import ./sums/shortcut { Answers }
+import ./sums/rescaled { zoom, zoom_bits }
+import ./sums/shortcut
+import ./sums/squares { Squares, squared_deviations }
 import ./sums/wide { WideSum, quanta }
 
 // Why there's no answer. If several numbers aren't finite, it's about the first of them.
@@ -61,11 +62,6 @@ spec fn is_first_bad(numbers: [F64], index: Int) -> Bool {
     and every before in 0..index { numbers[before].is_finite() }
 }
 
-// The prover can follow the rounding of a sum of these numbers. Larger ones are left to the tests.
-spec fn are_moderate(numbers: [F64]) -> Bool {
-  numbers.size <= 1_000_000_000_000 and every number in numbers { number.abs() <= 1e25 }
-}
-
 // A variance or a standard deviation is finite, and is never negative or negative zero.
 spec fn is_spread(answer: F64) -> Bool {
   answer.is_finite() and (answer > 0.0 or identical(answer, 0.0))
@@ -82,7 +78,7 @@ pub fn total(numbers: [F64]) -> F64 fails Problem {
   claim if numbers.is_empty() { succeeds and result == 0.0 }
   claim if are_moderate(numbers) { succeeds }
 
-  unless_overflowed(shortcut.total(numbers) else sum_of_numbers(numbers).rounded())
+  unless_overflowed(shortcut.total(numbers) else full.total(numbers))
 }
 
 // Returns the mean of the numbers, even if their total is too large for an F64. If the true mean is
@@ -96,7 +92,7 @@ pub fn mean(numbers: [F64]) -> F64 fails Problem {
   claim if succeeds and are_moderate(numbers) { result.is_finite() }
   tested claim if succeeds { result.is_finite() }
 
-  shortcut.mean(numbers) else sum_of_numbers(numbers).mean(numbers.size)
+  shortcut.mean(numbers) else full.mean(numbers)
 }
 
 // Returns the sum of the squared deviations from the mean, divided by n. If the true variance is V,
@@ -165,7 +161,7 @@ pub fn summarize(numbers: [F64]) -> Summary fails Problem {
   claim if succeeds { result.count == numbers.size }
   claim if are_moderate(numbers) { succeeds and result.answers.has_finite_total_and_mean() }
 
-  answers = shortcut.answers(numbers) else answers_in_full(numbers)
+  answers = shortcut.answers(numbers) else full.answers(numbers)
   Summary { count: numbers.size, answers }
 }
 
@@ -286,7 +282,7 @@ pub fn parallel_total(numbers: [F64]) -> F64 fails Problem {
   claim if shortcut.parallel_total returned some(_) { lanes.sum_of never called }
 
   if numbers.size < min_parallel_size { return total(numbers) }
-  unless_overflowed(shortcut.parallel_total(numbers) else sum_of_numbers(numbers).rounded())
+  unless_overflowed(shortcut.parallel_total(numbers) else full.total(numbers))
 }
 
 // Returns just what `summarize` does, on several cores, as `parallel_total` does for `total`.
@@ -300,63 +296,8 @@ pub fn parallel_summarize(numbers: [F64]) -> Summary fails Problem {
   claim if shortcut.parallel_answers returned some(_) { lanes.sum_of never called }
 
   if numbers.size < min_parallel_size { return summarize(numbers) }
-  answers = shortcut.parallel_answers(numbers) else answers_in_full(numbers)
+  answers = shortcut.parallel_answers(numbers) else full.answers(numbers)
   Summary { count: numbers.size, answers }
-}
-
-// The full calculation, which defines the answers. The shortcut has to agree with it.
-fn answers_in_full(numbers: [F64]) -> Answers fails Problem {
-  claim if are_moderate(numbers) { succeeds and result.has_finite_total_and_mean() }
-  tested claim if succeeds { result.mean.is_finite() }
-  tested claim if succeeds { not result.has_negative_variance() }
-
-  sum = sum_of_numbers(numbers)
-  if numbers.is_empty() { return Answers {} }
-
-  center = sum.divided_by(numbers.size)
-  Squares { sum: squares, rescaled } = squared_deviations(numbers, center, number => number)
-  Answers {
-    total: sum.rounded(),
-    mean: center.value,
-    population_variance: squares.divided_by(numbers.size).value,
-    sample_variance: if numbers.size > 1 {
-      squares.divided_by(numbers.size - 1).value
-    } else {
-      0.0
-    },
-    rescaled,
-  }
-}
-
-// A sum that overflows is done again with its terms scaled down by this. Scaling by a power of two
-// only rounds the very smallest numbers, by far less than the error bound of a sum that's so large.
-const shrink = 1.0.ldexp(-shrink_bits)
-const shrink_bits = 64
-
-// The scaled sum has to fit however long the list is, with room to spare for `two_sum`'s steps.
-// Otherwise a mean could be a NaN, on a list that's too long for any test.
-claim 0.0 < F64(Size.largest()) * shrink <= 0.25
-
-// Stands for `scaled * scale`, which may be too large for an F64.
-type Sum { scaled: Compensated, scale: F64 = 1.0 }
-
-spec fn Sum.is_moderate(self) -> Bool { moderate.is_sum(@scaled) and @scale == 1.0 }
-
-fn Sum.rounded(self) -> F64 { @scaled.value * @scale }
-
-// A mean lies among its numbers, so it can't overflow. Before it's rounded, it's off by an nth of
-// the sum's 4nu²A, and by at most 4u²A more from the division.
-fn Sum.mean(self, count: Size) -> F64 fails Problem {
-  if count == 0 { fail :empty }
-  @divided_by(count).value
-}
-
-// The division comes before the scaling, so that it only overflows if the quotient is too large.
-fn Sum.divided_by(self, count: Size) -> Compensated {
-  require count > 0
-  claim if @is_moderate() and count <= moderate.max_count { result.value.is_finite() }
-
-  @scaled.divided_by(F64(count)).scaled_by(@scale)
 }
 
 fn unless_overflowed(answer: F64) -> F64 fails Problem {
@@ -370,122 +311,3 @@ fn unless_overflowed(answer: F64) -> F64 fails Problem {
 fn as_spread(answer: F64) -> F64 fails Problem {
   if unless_overflowed(answer) > 0.0 { answer } else { 0.0 }
 }
-
-fn sum_of_numbers(numbers: [F64]) -> Sum fails Problem {
-  claim succeeds == are_finite(numbers)
-  claim if are_moderate(numbers) { succeeds and result.is_moderate() }
-
-  // An infinity or a NaN spoils any sum that it gets into, so the usual case needs no other check.
-  sum = lanes.sum_of(numbers, number => number)
-  if sum.is_finite() { return Sum { scaled: sum } }
-
-  if numbers.find_where(number => not number.is_finite()) is some(index) {
-    fail not_finite(numbers[index], index)
-  }
-
-  Sum { scaled: lanes.sum_of(numbers, number => number * shrink), scale: 1.0 / shrink }
-}
-
-fn not_finite(number: F64, index: Size) -> Problem {
-  if number.is_nan() { :not_a_number(index) } else { :infinite(index) }
-}
-
-// The variances come from `sum`. So do the standard deviations, unless underflow or overflow has
-// spoiled it, and then there's a `rescaled` sum for them.
-type Squares { sum: Sum, rescaled: Rescaled? = none }
-
-// A square that underflows loses at most 2^-1075, which is only u/16 of this.
-const min_mean_square = 1.0.ldexp(-1018)
-
-// If a magnified sum is below this, the true one is below 2^-1076, and each square rounds to 0.
-const vanishing = 1.0.ldexp(2 * zoom_bits - 1076)
-
-// If a reduced sum is above this, the true one overflows even when it's scaled by `shrink`.
-const boundless = 1.0.ldexp(1025 + 2 * shrink_bits - 2 * zoom_bits)
-
-// Sums the squared deviations of `term` of each number. The shortcut's `tally_squares` has to round
-// each square just as this does.
-//
-// Nothing is subtracted from these squares, which is why a variance is never negative. Each is off
-// by at most 5u: 2u in its deviation, which counts twice, and u in the product. Rounding the
-// variance makes that 6u, which leaves 2u of its bound for the errors of order u². One of those is
-// the center's own error, which only adds its square. If the numbers are close together, their sum
-// is exact and that error is tiny, and if they aren't, their variance dwarfs it.
-//
-// The sum is at least its first square, so that square says which scale to try first. A pass whose
-// result is then certain is skipped, so that the rescaled sum seldom costs a pass of its own. The
-// search for that square costs none either, since the sums start about where it ended.
-fn squared_deviations(numbers: [F64], center: Compensated, term: pure fn(F64) -> F64) -> Squares {
-  zero = Sum { scaled: Compensated.of(0.0) }
-  (first, rest) = first_deviation(numbers, center, term) else return Squares { sum: zero }
-
-  min_sum = F64(numbers.size) * min_mean_square
-  var rescaled: Rescaled? = none
-  if square(first) < min_sum {
-    magnified = magnified_squares(rest, center, term)
-    if magnified.value < min_sum * zoom * zoom { rescaled = :magnified(magnified) }
-    if magnified.value < vanishing { return Squares { sum: zero, rescaled } }
-  }
-
-  if square(first).is_finite() {
-    sum = lanes.sum_of(rest, number => square(deviation(term(number), center)))
-    if sum.is_finite() { return Squares { sum: Sum { scaled: sum }, rescaled } }
-  }
-
-  // If this overflows too, the sum is over 2^1150, and no count could bring the variance in range.
-  reduced = reduced_squares(numbers, center, term)
-  scaled = if reduced.value > boundless {
-    Compensated.of(F64.infinity())
-  } else {
-    lanes.sum_of(rest, number => square(deviation(term(number), center) * shrink))
-  }
-
-  Squares { sum: Sum { scaled, scale: 1.0 / square(shrink) }, rescaled: :reduced(reduced) }
-}
-
-// Returns the first deviation that isn't 0, and the part of the list that the sums still need. It's
-// nearly always the very first, which saves a call.
-inline fn first_deviation(
-  numbers: [F64],
-  center: Compensated,
-  term: pure fn(F64) -> F64,
-) -> (F64, [F64])? {
-  first = deviation(term(try numbers.first()), center)
-  if first != 0.0 { return (first, numbers) }
-
-  index = try lanes.find(numbers, number => deviation(term(number), center) != 0.0)
-  (deviation(term(numbers[index]), center), lanes.after_zeros(numbers, index))
-}
-
-// Multiplying a subnormal number is many times slower, so it's raised to a normal one, and what was
-// added is taken off afterward. All of that is exact.
-fn magnified_squares(
-  numbers: [F64],
-  center: Compensated,
-  term: pure fn(F64) -> F64,
-) -> Compensated {
-  lanes.sum_of(numbers, number => {
-    distance = deviation(term(number), center).abs()
-    lift = if distance < F64.smallest_normal() { F64.smallest_normal() } else { 0.0 }
-    square((distance + lift) * zoom - lift * zoom)
-  })
-}
-
-// The numbers are reduced before they're subtracted, since even a deviation can overflow. The root
-// of the true sum is over 2^511, so a number below 2^200 can count as 0, which avoids subnormals.
-fn reduced_squares(numbers: [F64], center: Compensated, term: pure fn(F64) -> F64) -> Compensated {
-  reduced_center = center.scaled_by(1.0 / zoom)
-  lanes.sum_of(numbers, number => {
-    whole = term(number)
-    kept = if whole.abs() < 1.0.ldexp(200) { 0.0 } else { whole }
-    square(deviation(kept * (1.0 / zoom), reduced_center))
-  })
-}
-
-// The center's correction matters when the numbers are close together. The mean of two neighboring
-// floats is halfway between them, and measuring from either one would double their variance.
-inline fn deviation(number: F64, center: Compensated) -> F64 {
-  (number - center.value) - center.error
-}
-
-inline fn square(x: F64) -> F64 { x * x }

@@ -131,7 +131,7 @@ fn RunningSummary.add_block(edit self, block: [F64], is_ordinary: Bool) fails Pr
   claim succeeds == are_finite(block)
   claim if succeeds { @count == old @count + block.size }
 
-  sum = if is_ordinary { sum_of_numbers(block) } else { sum_with_tiny(block) }
+  sum = if is_ordinary { full.sum_of(block) } else { sum_with_tiny(block) }
   center = sum.mean(block.size)
   Squares { sum: deviations, rescaled } = if is_ordinary {
     squared_deviations(block, Compensated.of(center), number => number)

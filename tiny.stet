@@ -19,13 +19,13 @@ fn are_ordinary(numbers: [F64]) -> Bool {
   }) is none
 }
 
-// Gives just what `sum_of_numbers` does. Scaling by a power of two changes no addition's rounding,
+// Gives just what `full.sum_of` does. Scaling by a power of two changes no addition's rounding,
 // and this one makes 2^-1074 normal. A block that it would overflow has to go without.
 fn sum_with_tiny(block: [F64]) -> Sum fails Problem {
   claim succeeds == are_finite(block)
 
   sum = lanes.sum_of(block, number => magnified(number, 1.0 / F64.epsilon()))
-  if sum.is_finite() { Sum { scaled: sum.scaled_by(F64.epsilon()) } } else { sum_of_numbers(block) }
+  if sum.is_finite() { Sum { scaled: sum.scaled_by(F64.epsilon()) } } else { full.sum_of(block) }
 }
 
 // A block with no number above this can be magnified by `zoom`, and its squares won't overflow.

@@ -1,4 +1,4 @@
-// A quicker way to the answers that lanes.stet leads to, for a short list or on several cores.
+// A quicker way to the answers that full.stet defines, for a short list or on several cores.
 //
 // The full calculation joins its lanes and leftover numbers one after another, which is nearly all
 // of its time on a short list, and it can't be split among cores. Any other order changes the last
@@ -13,8 +13,8 @@
 import parallel
 import ./compensated { are_finite, two_sum }
 import ./estimate { Estimate }
+import ./full { Answers }
 import ./lanes
-import ./rescaled { Rescaled }
 
 const lane_count = 8
 
@@ -26,25 +26,6 @@ claim every count in lane_count..=max_size { worst_loss(count) <= tally_budget *
 
 // This reaches past the end of a list, where the next column or part usually is.
 const prefetch_distance = 1024
-
-// An answer that overflowed isn't finite, and one that needs more numbers is 0.
-pub data Answers {
-  total: F64 = 0.0,
-  mean: F64 = 0.0,
-  population_variance: F64 = 0.0,
-  sample_variance: F64 = 0.0,
-
-  // The shortcut never needs this, since its doubt rules out a variance that's tiny or overflows.
-  rescaled: Rescaled? = none,
-}
-
-pub spec fn Answers.has_finite_total_and_mean(self) -> Bool {
-  @total.is_finite() and @mean.is_finite()
-}
-
-pub spec fn Answers.has_negative_variance(self) -> Bool {
-  @population_variance < 0.0 or @sample_variance < 0.0
-}
 
 pub simd fn total(numbers: [F64]) -> F64? {
   claim if result is some(answer) { are_finite(numbers) and answer.is_finite() }

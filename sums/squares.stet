@@ -1,0 +1,112 @@
+// The full calculation's second pass, which sums the squared deviations from the mean.
+//
+// In the comments on error, u is 2^-53, the largest relative error of one rounding.
+
+import ./compensated { Compensated }
+import ./full { Sum, shrink, shrink_bits }
+import ./lanes
+import ./rescaled { Rescaled, zoom, zoom_bits }
+
+// The variances come from `sum`. So do the standard deviations, unless underflow or overflow has
+// spoiled it, and then there's a `rescaled` sum for them.
+pub data Squares { sum: Sum, rescaled: Rescaled? = none }
+
+// A square that underflows loses at most 2^-1075, which is only u/16 of this.
+const min_mean_square = 1.0.ldexp(-1018)
+
+// If a magnified sum is below this, the true one is below 2^-1076, and each square rounds to 0.
+const vanishing = 1.0.ldexp(2 * zoom_bits - 1076)
+
+// If a reduced sum is above this, the true one overflows even when it's scaled by `shrink`.
+const boundless = 1.0.ldexp(1025 + 2 * shrink_bits - 2 * zoom_bits)
+
+// Sums the squared deviations of `term` of each number. The shortcut's `tally_squares` has to round
+// each square just as this does.
+//
+// Nothing is subtracted from these squares, which is why a variance is never negative. Each is off
+// by at most 5u: 2u in its deviation, which counts twice, and u in the product. Rounding the
+// variance makes that 6u, which leaves 2u of its bound for the errors of order u². One of those is
+// the center's own error, which only adds its square. If the numbers are close together, their sum
+// is exact and that error is tiny, and if they aren't, their variance dwarfs it.
+//
+// The sum is at least its first square, so that square says which scale to try first. A pass whose
+// result is then certain is skipped, so that the rescaled sum seldom costs a pass of its own. The
+// search for that square costs none either, since the sums start about where it ended.
+pub fn squared_deviations(
+  numbers: [F64],
+  center: Compensated,
+  term: pure fn(F64) -> F64,
+) -> Squares {
+  zero = Sum { scaled: Compensated.of(0.0) }
+  (first, rest) = first_deviation(numbers, center, term) else return Squares { sum: zero }
+
+  min_sum = F64(numbers.size) * min_mean_square
+  var rescaled: Rescaled? = none
+  if square(first) < min_sum {
+    magnified = magnified_squares(rest, center, term)
+    if magnified.value < min_sum * zoom * zoom { rescaled = :magnified(magnified) }
+    if magnified.value < vanishing { return Squares { sum: zero, rescaled } }
+  }
+
+  if square(first).is_finite() {
+    sum = lanes.sum_of(rest, number => square(deviation(term(number), center)))
+    if sum.is_finite() { return Squares { sum: Sum { scaled: sum }, rescaled } }
+  }
+
+  // If this overflows too, the sum is over 2^1150, and no count could bring the variance in range.
+  reduced = reduced_squares(numbers, center, term)
+  scaled = if reduced.value > boundless {
+    Compensated.of(F64.infinity())
+  } else {
+    lanes.sum_of(rest, number => square(deviation(term(number), center) * shrink))
+  }
+
+  Squares { sum: Sum { scaled, scale: 1.0 / square(shrink) }, rescaled: :reduced(reduced) }
+}
+
+// Returns the first deviation that isn't 0, and the part of the list that the sums still need. It's
+// nearly always the very first, which saves a call.
+inline fn first_deviation(
+  numbers: [F64],
+  center: Compensated,
+  term: pure fn(F64) -> F64,
+) -> (F64, [F64])? {
+  first = deviation(term(try numbers.first()), center)
+  if first != 0.0 { return (first, numbers) }
+
+  index = try lanes.find(numbers, number => deviation(term(number), center) != 0.0)
+  (deviation(term(numbers[index]), center), lanes.after_zeros(numbers, index))
+}
+
+// Multiplying a subnormal number is many times slower, so it's raised to a normal one, and what was
+// added is taken off afterward. All of that is exact.
+fn magnified_squares(
+  numbers: [F64],
+  center: Compensated,
+  term: pure fn(F64) -> F64,
+) -> Compensated {
+  lanes.sum_of(numbers, number => {
+    distance = deviation(term(number), center).abs()
+    lift = if distance < F64.smallest_normal() { F64.smallest_normal() } else { 0.0 }
+    square((distance + lift) * zoom - lift * zoom)
+  })
+}
+
+// The numbers are reduced before they're subtracted, since even a deviation can overflow. The root
+// of the true sum is over 2^511, so a number below 2^200 can count as 0, which avoids subnormals.
+fn reduced_squares(numbers: [F64], center: Compensated, term: pure fn(F64) -> F64) -> Compensated {
+  reduced_center = center.scaled_by(1.0 / zoom)
+  lanes.sum_of(numbers, number => {
+    whole = term(number)
+    kept = if whole.abs() < 1.0.ldexp(200) { 0.0 } else { whole }
+    square(deviation(kept * (1.0 / zoom), reduced_center))
+  })
+}
+
+// The center's correction matters when the numbers are close together. The mean of two neighboring
+// floats is halfway between them, and measuring from either one would double their variance.
+inline fn deviation(number: F64, center: Compensated) -> F64 {
+  (number - center.value) - center.error
+}
+
+inline fn square(x: F64) -> F64 { x * x }
