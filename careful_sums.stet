@@ -18,7 +18,7 @@ import ./sums/full { Answers, Sum, are_moderate, not_finite, shrink_bits }
 import ./sums/lanes
 import ./sums/rescaled { zoom, zoom_bits }
 import ./sums/shortcut
-import ./sums/squares { Squares, squared_deviations }
+import ./sums/squares { Squares }
 import ./sums/wide { WideSum, quanta }
 
 // Why there's no answer. If several numbers aren't finite, it's about the first of them.

@@ -134,7 +134,7 @@ fn RunningSummary.add_block(edit self, block: [F64], is_ordinary: Bool) fails Pr
   sum = if is_ordinary { full.sum_of(block) } else { sum_with_tiny(block) }
   center = sum.mean(block.size)
   Squares { sum: deviations, rescaled } = if is_ordinary {
-    squared_deviations(block, Compensated.of(center), number => number)
+    squares.of_numbers(block, Compensated.of(center))
   } else {
     squares_with_tiny(block, center)
   }

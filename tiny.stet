@@ -38,18 +38,18 @@ const negligible = 1.0.ldexp(-466)
 fn squares_with_tiny(block: [F64], center: F64) -> Squares {
   if lanes.find(block, number => number.abs() > max_small) is none {
     magnified_center = Compensated.of(center * zoom)
-    squares = squared_deviations(block, magnified_center, number => magnified(number, zoom))
+    found = squares.of_terms(block, magnified_center, number => magnified(number, zoom))
 
     // 1 / zoom² is too small for an F64, so it's split in two. That's exact, since each of those
     // squares is a whole number of (2^-1074 * zoom)²s.
-    scaled = squares.sum.scaled.scaled_by(1.0.ldexp(1074 - 2 * zoom_bits))
+    scaled = found.sum.scaled.scaled_by(1.0.ldexp(1074 - 2 * zoom_bits))
     return Squares { sum: Sum { scaled, scale: quantum } }
   }
 
   // A deviation can only be negligible if the center is far below `max_small`. Then some square is
   // over 2^-601, and leaving out all the negligible ones costs under 2^-300 of that.
   (low, high) = (center - negligible, center + negligible)
-  squared_deviations(block, Compensated.of(center), number => {
+  squares.of_terms(block, Compensated.of(center), number => {
     if (low < number) & (number < high) { center } else { number }
   })
 }

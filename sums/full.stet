@@ -8,7 +8,7 @@ import ./compensated { Compensated, are_finite }
 import ./lanes
 import ./moderate
 import ./rescaled { Rescaled }
-import ./squares { Squares, squared_deviations }
+import ./squares { Squares }
 
 // An answer that overflowed isn't finite, and one that needs more numbers is 0.
 pub data Answers {
@@ -48,13 +48,13 @@ pub fn answers(numbers: [F64]) -> Answers fails Problem {
   if numbers.is_empty() { return Answers {} }
 
   center = sum.divided_by(numbers.size)
-  Squares { sum: squares, rescaled } = squared_deviations(numbers, center, number => number)
+  Squares { sum: deviations, rescaled } = squares.of_numbers(numbers, center)
   Answers {
     total: sum.rounded(),
     mean: center.value,
-    population_variance: squares.divided_by(numbers.size).value,
+    population_variance: deviations.divided_by(numbers.size).value,
     sample_variance: if numbers.size > 1 {
-      squares.divided_by(numbers.size - 1).value
+      deviations.divided_by(numbers.size - 1).value
     } else {
       0.0
     },
@@ -73,6 +73,8 @@ claim 0.0 < F64(Size.largest()) * shrink <= 0.25
 
 // Stands for `scaled * scale`, which may be too large for an F64.
 pub data Sum { scaled: Compensated, scale: F64 = 1.0 }
+
+pub inline fn Sum.zero() -> Sum { Sum { scaled: Compensated.of(0.0) } }
 
 spec fn Sum.is_moderate(self) -> Bool { moderate.is_sum(@scaled) and @scale == 1.0 }
 

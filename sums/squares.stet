@@ -11,49 +11,80 @@ import ./rescaled { Rescaled, zoom, zoom_bits }
 // spoiled it, and then there's a `rescaled` sum for them.
 pub data Squares { sum: Sum, rescaled: Rescaled? = none }
 
-// A square that underflows loses at most 2^-1075, which is only u/16 of this.
-const min_mean_square = 1.0.ldexp(-1018)
-
-// If a magnified sum is below this, the true one is below 2^-1076, and each square rounds to 0.
-const vanishing = 1.0.ldexp(2 * zoom_bits - 1076)
-
-// If a reduced sum is above this, the true one overflows even when it's scaled by `shrink`.
-const boundless = 1.0.ldexp(1025 + 2 * shrink_bits - 2 * zoom_bits)
-
-// Sums the squared deviations of `term` of each number. The shortcut's `tally_squares` has to round
-// each square just as this does.
+// Sums the squared deviations from `center`. The shortcut's `tally_squares` has to round each
+// square just as this does.
 //
 // Nothing is subtracted from these squares, which is why a variance is never negative. Each is off
 // by at most 5u: 2u in its deviation, which counts twice, and u in the product. Rounding the
 // variance makes that 6u, which leaves 2u of its bound for the errors of order u². One of those is
 // the center's own error, which only adds its square. If the numbers are close together, their sum
 // is exact and that error is tiny, and if they aren't, their variance dwarfs it.
+pub inline fn of_numbers(numbers: [F64], center: Compensated) -> Squares {
+  of_terms(numbers, center, number => number)
+}
+
+// Does the same for `term` of each number. That's for tiny.stet, which has to magnify a block's
+// numbers or leave some out, and can't make a changed copy, since a step never allocates.
 //
-// The sum is at least its first square, so that square says which scale to try first. A pass whose
-// result is then certain is skipped, so that the rescaled sum seldom costs a pass of its own. The
-// search for that square costs none either, since the sums start about where it ended.
-pub fn squared_deviations(
+// The sum is too small for a standard deviation, in range, or too large. It's at least its first
+// square, so that square usually rules out a case without a pass. The search for it costs no pass
+// either, since the sums only take the `rest` of the list, from about where the search ended.
+pub inline fn of_terms(numbers: [F64], center: Compensated, term: pure fn(F64) -> F64) -> Squares {
+  (first, rest) = first_deviation(numbers, center, term) else return Squares { sum: Sum.zero() }
+
+  if_too_small(square(first), numbers.size, rest, center, term)
+    else if_in_range(square(first), rest, center, term)
+    else too_large(numbers, rest, center, term)
+}
+
+// A square that underflows loses at most 2^-1075, which is only u/16 of this.
+const min_mean_square = 1.0.ldexp(-1018)
+
+// If a magnified sum is below this, the true one is below 2^-1076, and each square rounds to 0.
+const vanishing = 1.0.ldexp(2 * zoom_bits - 1076)
+
+// Returns none unless the sum is so small that underflow could spoil a standard deviation.
+inline fn if_too_small(
+  first_square: F64,
+  count: Size,
+  rest: [F64],
+  center: Compensated,
+  term: pure fn(F64) -> F64,
+) -> Squares? {
+  min_sum = F64(count) * min_mean_square
+  if not first_square < min_sum { return none }
+
+  magnified = magnified_squares(rest, center, term)
+  if not magnified.value < min_sum * zoom * zoom { return none }
+
+  sum = if magnified.value < vanishing { Sum.zero() } else { plain_squares(rest, center, term) }
+  Squares { sum, rescaled: :magnified(magnified) }
+}
+
+// Returns none if the sum overflows.
+inline fn if_in_range(
+  first_square: F64,
+  rest: [F64],
+  center: Compensated,
+  term: pure fn(F64) -> F64,
+) -> Squares? {
+  if not first_square.is_finite() { return none }
+
+  sum = plain_squares(rest, center, term)
+  if sum.scaled.is_finite() { Squares { sum } } else { none }
+}
+
+// If a reduced sum is above this, the true one overflows even when it's scaled by `shrink`.
+const boundless = 1.0.ldexp(1025 + 2 * shrink_bits - 2 * zoom_bits)
+
+// If the shrunk sum overflows too, the true one is over 2^1150, and no count could bring a variance
+// in range.
+inline fn too_large(
   numbers: [F64],
+  rest: [F64],
   center: Compensated,
   term: pure fn(F64) -> F64,
 ) -> Squares {
-  zero = Sum { scaled: Compensated.of(0.0) }
-  (first, rest) = first_deviation(numbers, center, term) else return Squares { sum: zero }
-
-  min_sum = F64(numbers.size) * min_mean_square
-  var rescaled: Rescaled? = none
-  if square(first) < min_sum {
-    magnified = magnified_squares(rest, center, term)
-    if magnified.value < min_sum * zoom * zoom { rescaled = :magnified(magnified) }
-    if magnified.value < vanishing { return Squares { sum: zero, rescaled } }
-  }
-
-  if square(first).is_finite() {
-    sum = lanes.sum_of(rest, number => square(deviation(term(number), center)))
-    if sum.is_finite() { return Squares { sum: Sum { scaled: sum }, rescaled } }
-  }
-
-  // If this overflows too, the sum is over 2^1150, and no count could bring the variance in range.
   reduced = reduced_squares(numbers, center, term)
   scaled = if reduced.value > boundless {
     Compensated.of(F64.infinity())
@@ -76,6 +107,10 @@ inline fn first_deviation(
 
   index = try lanes.find(numbers, number => deviation(term(number), center) != 0.0)
   (deviation(term(numbers[index]), center), lanes.after_zeros(numbers, index))
+}
+
+inline fn plain_squares(numbers: [F64], center: Compensated, term: pure fn(F64) -> F64) -> Sum {
+  Sum { scaled: lanes.sum_of(numbers, number => square(deviation(term(number), center))) }
 }
 
 // Multiplying a subnormal number is many times slower, so it's raised to a normal one, and what was
