@@ -14,9 +14,10 @@ must not panic
 
 import big { Integer }
 import ./sums/compensated { Compensated, are_finite }
-import ./sums/full { Answers, Sum, are_moderate, not_finite, shrink_bits }
+import ./sums/full { Answers, are_moderate, not_finite }
 import ./sums/lanes
-import ./sums/rescaled { zoom, zoom_bits }
+import ./sums/rescaled
+import ./sums/scaling { Sum, quantum, quantum_bits, zoom, zoom_bits }
 import ./sums/shortcut
 import ./sums/squares { Squares }
 import ./sums/wide { WideSum, quanta }

@@ -16,10 +16,6 @@ const block_size = 16_384
 // A block of n numbers adds n + 4 terms to the squares.
 const max_terms_per_number = 5
 
-// The smallest F64. Each number is multiplied by it as it's added, so `sum` counts in these, and
-// `squares` in their squares.
-const quantum = 1.0.ldexp(-1074)
-
 // How many copies of a number there are.
 pub type Frequency = Int where it >= 0
 
@@ -27,6 +23,9 @@ pub type Frequency = Int where it >= 0
 // step that fails changes nothing, and a copy is independent of its original.
 pub type RunningSummary {
   pub readonly count: Size,
+
+  // A WideSum takes products, so each number goes into `sum` multiplied by `quantum`. Then that
+  // one's units are quanta, and those of `squares` are their squares.
   sum: WideSum,
   squares: WideSum,
 
@@ -132,7 +131,7 @@ fn RunningSummary.add_block(edit self, block: [F64], is_ordinary: Bool) fails Pr
   claim if succeeds { @count == old @count + block.size }
 
   sum = if is_ordinary { full.sum_of(block) } else { sum_with_tiny(block) }
-  center = sum.mean(block.size)
+  center = sum.divided_by(block.size).value
   Squares { sum: deviations, rescaled } = if is_ordinary {
     squares.of_numbers(block, Compensated.of(center))
   } else {
@@ -145,7 +144,7 @@ fn RunningSummary.add_block(edit self, block: [F64], is_ordinary: Bool) fails Pr
   }
 
   // With constant scales, the usual case takes far fewer multiplications.
-  if sum.scale == 1.0 and deviations.scale == 1.0 {
+  if sum.scale is :unscaled and deviations.scale is :unscaled {
     @add_passes(block.size, Sum { scaled: sum.scaled }, center, Sum { scaled: deviations.scaled })
   } else {
     @add_passes(block.size, sum, center, deviations)
@@ -160,18 +159,18 @@ inline fn RunningSummary.add_passes(
   center: F64,
   deviations: Sum,
 ) {
-  proved require 1 <= count <= max_count - @count
+  proved require 1 <= count <= max_count - @count and sum.scale is :unscaled | :shrunk
   claim @count == old @count + count
 
-  shift: wide.Shift = if sum.scale == 1.0 { 0 } else { shrink_bits }
+  shift = sum.scale.exponent
   @sum.add_product(sum.scaled.value, quantum, shift: shift)
   @sum.add_product(sum.scaled.error, quantum, shift: shift)
   @squares.add_product(center, sum.scaled.value, shift: shift + 1)
   @squares.add_product(center, sum.scaled.error, shift: shift + 1)
   @squares.add_product(-center, center, count)
   if deviations.scaled.is_finite() {
-    @squares.add_product(deviations.scaled.value, deviations.scale)
-    @squares.add_product(deviations.scaled.error, deviations.scale)
+    @squares.add_product(deviations.scaled.value, deviations.scale.factor)
+    @squares.add_product(deviations.scaled.error, deviations.scale.factor)
   }
 
   @count += count
@@ -299,7 +298,7 @@ fn RunningSummary.variance_fraction(self, squares: Integer, divisor: Size) -> (I
   (spread, Integer.from_int(@count).mul_int(divisor).shl(wide.fraction_bits))
 }
 
-fn quanta_in_one() -> Integer { Integer.from_int(1).shl(1074) }
+fn quanta_in_one() -> Integer { Integer.from_int(1).shl(quantum_bits) }
 
 // Returns the nearest F64. This is the only time that a total, a mean or a variance is rounded.
 fn rounded_quotient(dividend: Integer, divisor: Integer) -> F64 fails Problem {

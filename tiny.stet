@@ -20,9 +20,10 @@ fn are_ordinary(numbers: [F64]) -> Bool {
 }
 
 // Gives just what `full.sum_of` does. Scaling by a power of two changes no addition's rounding,
-// and this one makes 2^-1074 normal. A block that it would overflow has to go without.
+// and this one makes even `quantum` normal. A block that it would overflow has to go without.
 fn sum_with_tiny(block: [F64]) -> Sum fails Problem {
   claim succeeds == are_finite(block)
+  claim if succeeds { result.scale is :unscaled | :shrunk }
 
   sum = lanes.sum_of(block, number => magnified(number, 1.0 / F64.epsilon()))
   if sum.is_finite() { Sum { scaled: sum.scaled_by(F64.epsilon()) } } else { full.sum_of(block) }
@@ -41,9 +42,9 @@ fn squares_with_tiny(block: [F64], center: F64) -> Squares {
     found = squares.of_terms(block, magnified_center, number => magnified(number, zoom))
 
     // 1 / zoom² is too small for an F64, so it's split in two. That's exact, since each of those
-    // squares is a whole number of (2^-1074 * zoom)²s.
-    scaled = found.sum.scaled.scaled_by(1.0.ldexp(1074 - 2 * zoom_bits))
-    return Squares { sum: Sum { scaled, scale: quantum } }
+    // squares is a whole number of (quantum * zoom)²s.
+    scaled = found.sum.scaled.scaled_by(1.0.ldexp(quantum_bits - 2 * zoom_bits))
+    return Squares { sum: Sum { scaled, scale: :in_quanta } }
   }
 
   // A deviation can only be negligible if the center is far below `max_small`. Then some square is

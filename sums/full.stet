@@ -4,10 +4,10 @@
 // magnitudes.
 
 import ../careful_sums { Problem }
-import ./compensated { Compensated, are_finite }
+import ./compensated { are_finite }
 import ./lanes
-import ./moderate
 import ./rescaled { Rescaled }
+import ./scaling { Sum, shrink }
 import ./squares { Squares }
 
 // An answer that overflowed isn't finite, and one that needs more numbers is 0.
@@ -37,7 +37,13 @@ pub spec fn are_moderate(numbers: [F64]) -> Bool {
 // The result isn't finite if it overflows.
 pub inline fn total(numbers: [F64]) -> F64 fails Problem { sum_of(numbers).rounded() }
 
-pub inline fn mean(numbers: [F64]) -> F64 fails Problem { sum_of(numbers).mean(numbers.size) }
+// A mean lies among its numbers, so it can't overflow. Before it's rounded, it's off by an nth of
+// the sum's 4nu²A, and by at most 4u²A more from the division.
+pub inline fn mean(numbers: [F64]) -> F64 fails Problem {
+  sum = sum_of(numbers)
+  if numbers.is_empty() { fail :empty }
+  sum.divided_by(numbers.size).value
+}
 
 pub fn answers(numbers: [F64]) -> Answers fails Problem {
   claim if are_moderate(numbers) { succeeds and result.has_finite_total_and_mean() }
@@ -62,41 +68,9 @@ pub fn answers(numbers: [F64]) -> Answers fails Problem {
   }
 }
 
-// A sum that overflows is done again with its terms scaled down by this. Scaling by a power of two
-// only rounds the very smallest numbers, by far less than the error bound of a sum that's so large.
-pub const shrink = 1.0.ldexp(-shrink_bits)
-pub const shrink_bits = 64
-
-// The scaled sum has to fit however long the list is, with room to spare for `two_sum`'s steps.
-// Otherwise a mean could be a NaN, on a list that's too long for any test.
-claim 0.0 < F64(Size.largest()) * shrink <= 0.25
-
-// Stands for `scaled * scale`, which may be too large for an F64.
-pub data Sum { scaled: Compensated, scale: F64 = 1.0 }
-
-pub inline fn Sum.zero() -> Sum { Sum { scaled: Compensated.of(0.0) } }
-
-spec fn Sum.is_moderate(self) -> Bool { moderate.is_sum(@scaled) and @scale == 1.0 }
-
-fn Sum.rounded(self) -> F64 { @scaled.value * @scale }
-
-// A mean lies among its numbers, so it can't overflow. Before it's rounded, it's off by an nth of
-// the sum's 4nu²A, and by at most 4u²A more from the division.
-pub fn Sum.mean(self, count: Size) -> F64 fails Problem {
-  if count == 0 { fail :empty }
-  @divided_by(count).value
-}
-
-// The division comes before the scaling, so that it only overflows if the quotient is too large.
-fn Sum.divided_by(self, count: Size) -> Compensated {
-  require count > 0
-  claim if @is_moderate() and count <= moderate.max_count { result.value.is_finite() }
-
-  @scaled.divided_by(F64(count)).scaled_by(@scale)
-}
-
 pub fn sum_of(numbers: [F64]) -> Sum fails Problem {
   claim succeeds == are_finite(numbers)
+  claim if succeeds { result.scale is :unscaled | :shrunk }
   claim if are_moderate(numbers) { succeeds and result.is_moderate() }
 
   // An infinity or a NaN spoils any sum that it gets into, so the usual case needs no other check.
@@ -107,7 +81,7 @@ pub fn sum_of(numbers: [F64]) -> Sum fails Problem {
     fail not_finite(numbers[index], index)
   }
 
-  Sum { scaled: lanes.sum_of(numbers, number => number * shrink), scale: 1.0 / shrink }
+  Sum { scaled: lanes.sum_of(numbers, number => number * shrink), scale: :shrunk }
 }
 
 pub fn not_finite(number: F64, index: Size) -> Problem {

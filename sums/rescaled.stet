@@ -3,12 +3,8 @@
 
 import big { Integer }
 import ./compensated { Compensated }
+import ./scaling { zoom, zoom_bits }
 import ./wide { WideSum }
-
-// Magnified by this, even 2^-1074 has a square that doesn't underflow. Reduced by it, the widest
-// deviation's square is 2^850, so a list of any length has a sum that doesn't overflow.
-pub const zoom = 1.0.ldexp(zoom_bits)
-pub const zoom_bits = 600
 
 pub type Rescaled =
   | magnified(Compensated)  // Each deviation was multiplied by `zoom` before it was squared.

@@ -3,9 +3,9 @@
 // In the comments on error, u is 2^-53, the largest relative error of one rounding.
 
 import ./compensated { Compensated }
-import ./full { Sum, shrink, shrink_bits }
 import ./lanes
-import ./rescaled { Rescaled, zoom, zoom_bits }
+import ./rescaled { Rescaled }
+import ./scaling { Sum, quantum_bits, shrink, shrink_bits, zoom, zoom_bits }
 
 // The variances come from `sum`. So do the standard deviations, unless underflow or overflow has
 // spoiled it, and then there's a `rescaled` sum for them.
@@ -40,8 +40,9 @@ pub inline fn of_terms(numbers: [F64], center: Compensated, term: pure fn(F64) -
 // A square that underflows loses at most 2^-1075, which is only u/16 of this.
 const min_mean_square = 1.0.ldexp(-1018)
 
-// If a magnified sum is below this, the true one is below 2^-1076, and each square rounds to 0.
-const vanishing = 1.0.ldexp(2 * zoom_bits - 1076)
+// If a magnified sum is below this, the true one is below a quarter of the smallest F64, and each
+// square rounds to 0.
+const vanishing = 1.0.ldexp(2 * zoom_bits - quantum_bits - 2)
 
 // Returns none unless the sum is so small that underflow could spoil a standard deviation.
 inline fn if_too_small(
@@ -92,7 +93,7 @@ inline fn too_large(
     lanes.sum_of(rest, number => square(deviation(term(number), center) * shrink))
   }
 
-  Squares { sum: Sum { scaled, scale: 1.0 / square(shrink) }, rescaled: :reduced(reduced) }
+  Squares { sum: Sum { scaled, scale: :shrunk_squares }, rescaled: :reduced(reduced) }
 }
 
 // Returns the first deviation that isn't 0, and the part of the list that the sums still need. It's

@@ -7,16 +7,18 @@
 // script would keep such an integer as a BigInt, and take about fifty times as long.
 
 import big { Integer }
+import ./scaling { quantum_bits, shrink_bits }
 
 // A WideSum counts in units of 2^-fraction_bits.
-pub const fraction_bits = 2 * 1074
+pub const fraction_bits = 2 * quantum_bits
 
 const digit_bits = 20
 const radix = 1 << digit_bits
 const max_exponent = 2046
 
-// A product may be multiplied by up to 2^max_shift as it's added, and by a number of copies.
-const max_shift = 65
+// A product may be multiplied by up to 2^max_shift as it's added, and by a number of copies. The
+// most that a running summary needs is to undo `shrink` in a block's sum, and then double it.
+const max_shift = shrink_bits + 1
 pub type Shift = Int where 0 <= it <= max_shift
 pub type Copies = Int where 0 <= it < radix * radix
 
