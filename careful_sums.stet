@@ -17,7 +17,7 @@ import ./sums/compensated { Compensated, are_finite }
 import ./sums/full { Answers, are_moderate, not_finite }
 import ./sums/lanes
 import ./sums/rescaled
-import ./sums/scaling { Sum, quantum, quantum_bits, zoom, zoom_bits }
+import ./sums/scaling { Sum, magnified, quantum, quantum_bits, zoom, zoom_bits }
 import ./sums/shortcut
 import ./sums/squares { Squares }
 import ./sums/wide { WideSum, quanta }

@@ -54,10 +54,3 @@ fn squares_with_tiny(block: [F64], center: F64) -> Squares {
     if (low < number) & (number < high) { center } else { number }
   })
 }
-
-// Multiplies by a large power of two, as `magnified_squares` does, but keeps the sign.
-inline fn magnified(number: F64, factor: F64) -> F64 {
-  away_from_zero = if number < 0.0 { -F64.smallest_normal() } else { F64.smallest_normal() }
-  lift = if number.abs() < F64.smallest_normal() { away_from_zero } else { 0.0 }
-  (number + lift) * factor - lift * factor
-}

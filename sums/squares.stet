@@ -5,7 +5,7 @@
 import ./compensated { Compensated }
 import ./lanes
 import ./rescaled { Rescaled }
-import ./scaling { Sum, quantum_bits, shrink, shrink_bits, zoom, zoom_bits }
+import ./scaling { Sum, magnified_abs, quantum_bits, shrink, shrink_bits, zoom, zoom_bits }
 
 // The variances come from `sum`. So do the standard deviations, unless underflow or overflow has
 // spoiled it, and then there's a `rescaled` sum for them.
@@ -114,18 +114,12 @@ inline fn plain_squares(numbers: [F64], center: Compensated, term: pure fn(F64) 
   Sum { scaled: lanes.sum_of(numbers, number => square(deviation(term(number), center))) }
 }
 
-// Multiplying a subnormal number is many times slower, so it's raised to a normal one, and what was
-// added is taken off afterward. All of that is exact.
 fn magnified_squares(
   numbers: [F64],
   center: Compensated,
   term: pure fn(F64) -> F64,
 ) -> Compensated {
-  lanes.sum_of(numbers, number => {
-    distance = deviation(term(number), center).abs()
-    lift = if distance < F64.smallest_normal() { F64.smallest_normal() } else { 0.0 }
-    square((distance + lift) * zoom - lift * zoom)
-  })
+  lanes.sum_of(numbers, number => square(magnified_abs(deviation(term(number), center), zoom)))
 }
 
 // The numbers are reduced before they're subtracted, since even a deviation can overflow. The root
