@@ -47,7 +47,11 @@ pub simd fn answers(numbers: [F64]) -> Answers? {
 
   if not lane_count <= numbers.size <= max_size { return none }
   if numbers.size > max_cheap_size and are_too_close(numbers) { return none }
-  answers_from(numbers.size, tally_numbers(numbers), center => tally_squares(numbers, center))
+  answers_from(
+    numbers.size,
+    tally_numbers(numbers),
+    (center, scale) => tally_squares(numbers, center, scale),
+  )
 }
 
 // Up to this size, a wasted try costs so little that it isn't worth looking out for.
@@ -85,14 +89,14 @@ pub fn parallel_answers(numbers: [F64]) -> Answers? {
   answers_from(
     numbers.size,
     tally_in_parts(numbers, part => tally_numbers(part)),
-    center => tally_in_parts(numbers, part => tally_squares(part, center)),
+    (center, scale) => tally_in_parts(numbers, part => tally_squares(part, center, scale)),
   )
 }
 
 inline fn answers_from(
   count: Size,
   numbers: Tally,
-  squares_around: fn(Estimate) -> Tally,
+  squares_around: fn(Estimate, F64) -> Tally,
 ) -> Answers? {
   if not min_magnitudes <= numbers.side <= max_magnitudes { return none }
 
@@ -102,17 +106,23 @@ inline fn answers_from(
 
   // Each branch has a constant scale, which is quicker than choosing one.
   (population_variance, sample_variance) = if needs_lens(center) {
-    try variances(squares_around(center), center, count, lens)
+    try variances(squares_around, center, count, lens)
   } else {
-    try variances(squares_around(center), center, count, 1.0)
+    try variances(squares_around, center, count, 1.0)
   }
 
   Answers { total: rounded_sum, mean: center.value, population_variance, sample_variance }
 }
 
-// Returns the population's and the sample's, from deviations that were multiplied by `scale`.
-inline fn variances(tallied: Tally, center: Estimate, count: Size, scale: F64) -> (F64, F64)? {
-  squares = squares_estimate(tallied, center, count, scale)
+// Returns the population's and the sample's, from deviations that are multiplied by `scale`. The
+// tally, its doubt and the unit all get that one scale, since they have to agree.
+inline fn variances(
+  squares_around: fn(Estimate, F64) -> Tally,
+  center: Estimate,
+  count: Size,
+  scale: F64,
+) -> (F64, F64)? {
+  squares = squares_estimate(squares_around(center, scale), center, count, scale)
   unit = 1.0 / (scale * scale)
   population = try squares.divided_by(F64(count)).rounded()
   sample = try squares.divided_by(F64(count - 1)).rounded()
@@ -147,13 +157,13 @@ inline fn sum_estimate(numbers: Tally, count: Size) -> Estimate {
 }
 
 // The ordinary case gets a loop of its own, with no multiplication by 1.
-inline fn tally_squares(numbers: [F64], center: Estimate) -> Tally {
+inline fn tally_squares(numbers: [F64], center: Estimate, scale: F64) -> Tally {
   require numbers.size >= lane_count
 
-  if needs_lens(center) {
-    tally_scaled_squares(numbers, center, distance => distance * lens)
-  } else {
+  if scale == 1.0 {
     tally_scaled_squares(numbers, center, distance => distance)
+  } else {
+    tally_scaled_squares(numbers, center, distance => distance * scale)
   }
 }
 

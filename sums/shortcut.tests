@@ -128,7 +128,7 @@ test "it covers the tally's own loss too, even if the center is certain" (seed: 
 }
 
 fn unscaled_squares(numbers: [F64], center: Estimate) -> Estimate {
-  squares_estimate(tally_scaled_squares(numbers, center, x => x), center, numbers.size, 1.0)
+  squares_estimate(tally_squares(numbers, center, 1.0), center, numbers.size, 1.0)
 }
 
 fn expect_squares_covered(numbers: [F64], center: Estimate) {
@@ -167,6 +167,7 @@ test "beyond `max_magnitudes`, the squares would have given no answer" (seed: In
     numbers = List.filled_by(count, _ => size * (1.0 + rng.float().ldexp(spread_exponent)))
     sum = sum_estimate(tally_numbers(numbers), count)
     center = sum.divided_by(F64(count)).recentered() else continue
-    expect variances(tally_squares(numbers, center), center, count, 1.0) is none
+    expect variances((around, scale) => tally_squares(numbers, around, scale), center, count, 1.0)
+      is none
   }
 }
