@@ -26,19 +26,22 @@ pub const zoom_bits = 600
 // quick even for a subnormal number.
 pub inline fn magnified(number: F64, factor: F64) -> F64 {
   away_from_zero = if number < 0.0 { -F64.smallest_normal() } else { F64.smallest_normal() }
-  lifted_product(number, factor, away_from_zero)
+  lifted_product(number, factor, if_subnormal(number, away_from_zero))
 }
 
 // The same without the sign, which a square doesn't need, and which takes time to keep.
 pub inline fn magnified_abs(number: F64, factor: F64) -> F64 {
-  lifted_product(number.abs(), factor, F64.smallest_normal())
+  lifted_product(number.abs(), factor, if_subnormal(number, F64.smallest_normal()))
 }
 
 // Multiplying a subnormal number is many times slower, so it's lifted to a normal one, and what was
 // added is taken off afterward.
-inline fn lifted_product(number: F64, factor: F64, away_from_zero: F64) -> F64 {
-  lift = if number.abs() < F64.smallest_normal() { away_from_zero } else { 0.0 }
+inline fn lifted_product(number: F64, factor: F64, lift: F64) -> F64 {
   (number + lift) * factor - lift * factor
+}
+
+inline fn if_subnormal(number: F64, lift: F64) -> F64 {
+  if number.abs() < F64.smallest_normal() { lift } else { 0.0 }
 }
 
 // What a sum has to be multiplied by, to undo the scaling of its terms. The factor is 2^exponent.
