@@ -29,13 +29,11 @@ pub type RunningSummary {
   sum: WideSum,
   squares: WideSum,
 
-  // Some block's squared deviations came to over 2^1150, and were left out of `squares`. More
-  // numbers can't lower that sum, and no count is large enough to bring a variance in range.
-  is_too_spread: Bool = false,
-
-  // The squares that were left out, as a `:reduced` sum, which only the standard deviations use.
-  // Each addition to it is off by at most 3u², and even 10^12 of those are under u / 1000.
-  lost: Compensated = Compensated.of(0.0),
+  // The squared deviations of any blocks where they came to over 2^1150, as a `:reduced` sum. They
+  // aren't in `squares`, and only the standard deviations use them. Once there are any, both
+  // variances overflow for good, since more numbers can't lower that sum, and no count is large
+  // enough to bring a variance in range.
+  huge_squares: Compensated? = none,
 }
   claim @count <= max_count
   claim @sum.terms <= max_terms_per_number * @count
@@ -65,8 +63,7 @@ pub fn RunningSummary.add(edit self, number: F64, frequency: Frequency = 1) fail
   claim if succeeds {
     @sum.value() == (old @sum).value() + frequency * quanta(number)
       and @squares.value() == (old @squares).value() + frequency * quanta(number) * quanta(number)
-      and @is_too_spread == old @is_too_spread
-      and identical(@lost, old @lost)
+      and identical(@huge_squares, old @huge_squares)
   }
 
   if not number.is_finite() { fail not_finite(number, @count) }
@@ -139,8 +136,7 @@ fn RunningSummary.add_block(edit self, block: [F64], is_ordinary: Bool) fails Pr
   }
 
   if not deviations.scaled.is_finite() {
-    @is_too_spread = true
-    if rescaled is some(:reduced(whole)) { @lost = @lost.plus(whole) }
+    if rescaled is some(:reduced(whole)) { @add_huge_squares(whole) }
   }
 
   // With constant scales, the usual case takes far fewer multiplications.
@@ -187,16 +183,20 @@ pub fn RunningSummary.join(edit self, other: RunningSummary) fails Problem {
   claim if succeeds {
     @sum.value() == (old @sum).value() + other.sum.value()
       and @squares.value() == (old @squares).value() + other.squares.value()
-      and @is_too_spread == (old @is_too_spread or other.is_too_spread)
+      and (@huge_squares is none) == ((old @huge_squares) is none and other.huge_squares is none)
   }
 
   @check_room(other.count)
 
   @sum.join(other.sum)
   @squares.join(other.squares)
-  @is_too_spread = @is_too_spread or other.is_too_spread
-  @lost = @lost.plus(other.lost)
   @count += other.count
+  if other.huge_squares is some(reduced) { @add_huge_squares(reduced) }
+}
+
+// Each of these additions is off by at most 3u², and even 10^12 of those are under u / 1000.
+fn RunningSummary.add_huge_squares(edit self, reduced: Compensated) {
+  @huge_squares = (@huge_squares else Compensated.of(0.0)).plus(reduced)
 }
 
 fn RunningSummary.check_room(self, more: Frequency) fails Problem {
@@ -270,7 +270,7 @@ pub fn RunningSummary.sample_standard_deviation(self) -> F64 fails Problem {
 }
 
 fn RunningSummary.variance(self, divisor: Size) -> F64 fails Problem {
-  if @is_too_spread { fail :overflow }
+  if @huge_squares is not none { fail :overflow }
 
   (spread, denominator) = @variance_fraction(@squares.units(), divisor)
   as_spread(rounded_quotient(spread, denominator))
@@ -279,8 +279,12 @@ fn RunningSummary.variance(self, divisor: Size) -> F64 fails Problem {
 // A power of four is taken out of the variance before it's rounded, so that only the root has to
 // fit in an F64. The root halves that variance's error, to under 4u, and its own rounding adds u.
 fn RunningSummary.standard_deviation(self, divisor: Size) -> F64 fails Problem {
-  (spread, denominator) =
-    @variance_fraction(@squares.units().add(rescaled.units_of_reduced(@lost)), divisor)
+  var all_squares = @squares.units()
+  if @huge_squares is some(reduced) {
+    all_squares = all_squares.add(rescaled.units_of_reduced(reduced))
+  }
+
+  (spread, denominator) = @variance_fraction(all_squares, divisor)
   exponent = (spread.magnitude.bit_length() - denominator.magnitude.bit_length()) / 2
   near_one = if exponent >= 0 {
     rounded_quotient(spread, denominator.shl(2 * exponent))
