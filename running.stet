@@ -127,36 +127,45 @@ fn RunningSummary.add_block(edit self, block: [F64], is_ordinary: Bool) fails Pr
   claim succeeds == are_finite(block)
   claim if succeeds { @count == old @count + block.size }
 
-  sum = if is_ordinary { full.sum_of(block) } else { sum_with_tiny(block) }
-  center = sum.divided_by(block.size).value
-  Squares { sum: deviations, rescaled } = if is_ordinary {
-    squares.of_numbers(block, Compensated.of(center))
+  Passes { sum, center, deviations } = if is_ordinary {
+    ordinary_passes(block)
   } else {
-    squares_with_tiny(block, center)
+    tiny_passes(block)
   }
 
-  if not deviations.scaled.is_finite() {
-    if rescaled is some(:reduced(whole)) { @add_huge_squares(whole) }
+  // Here and for R, the usual case has a call of its own, since with a constant scale it takes far
+  // fewer multiplications.
+  if sum.scale is :unscaled {
+    @add_sum_and_center(block.size, Sum { scaled: sum.scaled }, center)
+  } else {
+    @add_sum_and_center(block.size, sum, center)
   }
 
-  // With constant scales, the usual case takes far fewer multiplications.
-  if sum.scale is :unscaled and deviations.scale is :unscaled {
-    @add_passes(block.size, Sum { scaled: sum.scaled }, center, Sum { scaled: deviations.scaled })
+  if deviations.too_large_for_a_variance() is some(reduced) {
+    @add_huge_squares(reduced)
+  } else if deviations.sum.scale is :unscaled {
+    add_exactly(edit @squares, Sum { scaled: deviations.sum.scaled })
   } else {
-    @add_passes(block.size, sum, center, deviations)
+    add_exactly(edit @squares, deviations.sum)
   }
 }
 
-// Adds s to the sum, and R + 2cs - nc² to the squares. An R that has overflowed is left out.
-inline fn RunningSummary.add_passes(
-  edit self,
-  count: Size,
-  sum: Sum,
-  center: F64,
-  deviations: Sum,
-) {
+// A block's s, c and R.
+type Passes { sum: Sum, center: F64, deviations: Squares }
+
+inline fn ordinary_passes(block: [F64]) -> Passes fails Problem {
+  require block.size >= 1
+
+  sum = full.sum_of(block)
+  center = sum.divided_by(block.size).value
+  Passes { sum, center, deviations: squares.of_numbers(block, Compensated.of(center)) }
+}
+
+// Adds n to the count, s to the sum, and 2cs - nc² to the squares.
+inline fn RunningSummary.add_sum_and_center(edit self, count: Size, sum: Sum, center: F64) {
   proved require 1 <= count <= max_count - @count and sum.scale is :unscaled | :shrunk
   claim @count == old @count + count
+  claim @squares.terms <= (old @squares).terms + count + 2
 
   shift = sum.scale.exponent
   @sum.add_product(sum.scaled.value, quantum, shift: shift)
@@ -164,12 +173,15 @@ inline fn RunningSummary.add_passes(
   @squares.add_product(center, sum.scaled.value, shift: shift + 1)
   @squares.add_product(center, sum.scaled.error, shift: shift + 1)
   @squares.add_product(-center, center, count)
-  if deviations.scaled.is_finite() {
-    @squares.add_product(deviations.scaled.value, deviations.scale.factor)
-    @squares.add_product(deviations.scaled.error, deviations.scale.factor)
-  }
-
   @count += count
+}
+
+inline fn add_exactly(edit wide_sum: WideSum, sum: Sum) {
+  proved require wide_sum.terms + 2 <= wide.max_terms
+  claim wide_sum.terms <= (old wide_sum).terms + 2
+
+  wide_sum.add_product(sum.scaled.value, sum.scale.factor)
+  wide_sum.add_product(sum.scaled.error, sum.scale.factor)
 }
 
 // Adds all the numbers that another running summary holds.

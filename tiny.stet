@@ -19,6 +19,14 @@ fn are_ordinary(numbers: [F64]) -> Bool {
   }) is none
 }
 
+inline fn tiny_passes(block: [F64]) -> Passes fails Problem {
+  require block.size >= 1
+
+  sum = sum_with_tiny(block)
+  center = sum.divided_by(block.size).value
+  Passes { sum, center, deviations: squares_with_tiny(block, center) }
+}
+
 // Gives just what `full.sum_of` does. Scaling by a power of two changes no addition's rounding,
 // and this one makes even `quantum` normal. A block that it would overflow has to go without.
 fn sum_with_tiny(block: [F64]) -> Sum fails Problem {
@@ -32,7 +40,8 @@ fn sum_with_tiny(block: [F64]) -> Sum fails Problem {
 // A block with no number above this can be magnified by `zoom`, and its squares won't overflow.
 const max_small = 1.0.ldexp(-300)
 
-// This is just below 1e-140, and a variance has to keep its bits unless a deviation is below that.
+// Among larger numbers, a deviation below this is left out, since its square or that square's
+// errors could be subnormal. Changing it would move some variances' last bits.
 const negligible = 1.0.ldexp(-466)
 
 // Sums the squared deviations so that none underflows, and none has to be `:magnified` afterward.

@@ -11,6 +11,12 @@ import ./scaling { Sum, magnified_abs, quantum_bits, shrink, shrink_bits, zoom, 
 // spoiled it, and then there's a `rescaled` sum for them.
 pub data Squares { sum: Sum, rescaled: Rescaled? = none }
 
+// Returns the `:reduced` sum if `sum` has overflowed even though it was shrunk. Otherwise `sum` is
+// finite.
+pub inline fn Squares.too_large_for_a_variance(self) -> Compensated? {
+  if not @sum.scaled.is_finite() and @rescaled is some(:reduced(reduced)) { reduced } else { none }
+}
+
 // Sums the squared deviations from `center`. The shortcut's `tally_squares` has to round each
 // square just as this does.
 //
