@@ -1,7 +1,8 @@
 // Puts twenty million numbers into a running summary, and checks its answers and its time.
 
 import careful_sums { RunningSummary }
-import random
+import ../tests/checks { check }
+import ../tests/filled { as_a_list, in_lists, one_at_a_time }
 import ../tests/running_checks { is_right }
 import ../tests/samples { Shape }
 import ../tests/stopwatch { check_ratio, check_time }
@@ -11,24 +12,6 @@ const distinct_count = 5_001
 const copies = 4_001
 const list_size = 10_000
 const time_limit = 3s
-
-data Mismatch { what: Text }
-
-fn check(what: Str, holds: Bool) {
-  if not holds { fail Mismatch { what } }
-}
-
-fn one_at_a_time(numbers: [F64]) -> RunningSummary {
-  var summary = RunningSummary.new()
-  for number in numbers { summary.add(number) }
-  summary
-}
-
-fn in_lists(numbers: [F64], size: Size) -> RunningSummary {
-  var summary = RunningSummary.new()
-  for list in numbers.chunks(size) { summary.add_all(list) }
-  summary
-}
 
 fn check_readings_near_a_billion() {
   readings = List.filled_by(20_000_000, index => 1e9 + F64(index % 1000))
@@ -48,13 +31,11 @@ fn check_readings_near_a_billion() {
 // The list is a shuffle of many copies of a short one, so its true answers are quick to work out.
 fn check_copies(name: Str, short_list: [F64]) {
   truth = Truth.of(short_list).repeated(copies)
-  var numbers = List<F64>(), rng = random.new(1)
-  for _ in 0..copies { numbers.extend(short_list) }
-  rng.shuffle(edit numbers)
+  numbers = samples.shuffled_copies(short_list, copies)
 
   check_time("{name}, one at a time", time_limit, () => one_at_a_time(numbers).mean())
   check("one at a time", is_right(one_at_a_time(numbers), truth))
-  check("one list", is_right(in_lists(numbers, numbers.size), truth))
+  check("one list", is_right(as_a_list(numbers), truth))
   check("lists", is_right(in_lists(numbers, list_size), truth))
   check("whole list", truth.allows_mean(careful_sums.summarize(numbers).mean()))
   check_ratio(

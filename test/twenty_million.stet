@@ -3,7 +3,7 @@
 // Each list is a shuffle of many copies of a short one, so its true answers are quick to work out.
 
 import careful_sums { Summary }
-import random
+import ../tests/checks { Mismatch, check }
 import ../tests/plain
 import ../tests/reference
 import ../tests/samples { Shape }
@@ -13,19 +13,6 @@ import ../tests/truth { Truth }
 const distinct_count = 5_001
 const copies = 4_001
 const time_limit = 3s
-
-data Mismatch { what: Text }
-
-fn check(what: Str, holds: Bool) {
-  if not holds { fail Mismatch { what } }
-}
-
-fn shuffled_copies(numbers: [F64]) -> List<F64> {
-  var all = List<F64>(), rng = random.new(1)
-  for _ in 0..copies { all.extend(numbers) }
-  rng.shuffle(edit all)
-  all
-}
 
 // Only a built program has real threads and vectors, so the reference is compared here too.
 fn check_same_bits(numbers: [F64], summary: Summary) {
@@ -78,7 +65,7 @@ fn check_readings_near_a_billion() {
 
 fn check_summary(name: Str, short_list: [F64], variance_overflows: Bool = false) {
   truth = Truth.of(short_list).repeated(copies)
-  numbers = shuffled_copies(short_list)
+  numbers = samples.shuffled_copies(short_list, copies)
 
   check_time(name, time_limit, () => careful_sums.summarize(numbers).mean())
   summary = careful_sums.summarize(numbers)

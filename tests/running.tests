@@ -1,27 +1,13 @@
 import careful_sums { RunningSummary }
+import ./filled { as_a_list, one_at_a_time }
 import ./running_checks { is_right }
+import ./running_helpers { either_way }
 import ./samples { Shape }
 import ./truth { Truth }
 
 const largest = F64.max_value()
 const infinity = F64.infinity()
 const most = 1_000_000_000_000
-
-fn one_at_a_time(numbers: [F64]) -> RunningSummary {
-  var summary = RunningSummary.new()
-  for number in numbers { summary.add(number) }
-  summary
-}
-
-fn as_a_list(numbers: [F64]) -> RunningSummary {
-  var summary = RunningSummary.new()
-  summary.add_all(numbers)
-  summary
-}
-
-fn either_way(numbers: [F64]) -> RunningSummary {
-  if each(true, false) { one_at_a_time(numbers) } else { as_a_list(numbers) }
-}
 
 fn expect_variances(summary: RunningSummary, population: F64, sample: F64) {
   expect summary.population_variance().bits() == population.bits()

@@ -1,24 +1,10 @@
 import careful_sums { RunningSummary }
+import ./filled { as_a_list, one_at_a_time }
+import ./running_helpers { either_way }
 import ./samples { Shape }
 import ./truth { Truth }
 
 const largest = F64.max_value()
-
-fn one_at_a_time(numbers: [F64]) -> RunningSummary {
-  var summary = RunningSummary.new()
-  for number in numbers { summary.add(number) }
-  summary
-}
-
-fn as_a_list(numbers: [F64]) -> RunningSummary {
-  var summary = RunningSummary.new()
-  summary.add_all(numbers)
-  summary
-}
-
-fn either_way(numbers: [F64]) -> RunningSummary {
-  if each(true, false) { one_at_a_time(numbers) } else { as_a_list(numbers) }
-}
 
 fn expect_standard_deviations(summary: RunningSummary, population: F64, sample: F64) {
   expect summary.population_standard_deviation().bits() == population.bits()

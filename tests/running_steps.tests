@@ -2,6 +2,7 @@
 
 import careful_sums { Problem, RunningSummary }
 import random
+import ./filled { as_a_list }
 import ./running_checks { is_right }
 import ./samples { Shape }
 import ./truth { Truth }
@@ -101,11 +102,6 @@ test "readings near 1.7e9 keep their variance when they come in a hundred pieces
   readings = List.filled_by(1_000, i => 1.7e9 + F64(i * 7_919 % 1_009) / 1_000.0)
   sorted = readings.sorted().flat_map(reading => List.filled(100, reading))
   var whole = RunningSummary.new()
-  for piece in sorted.chunks(1_000) {
-    var part = RunningSummary.new()
-    part.add_all(piece)
-    whole.join(part)
-  }
-
+  for piece in sorted.chunks(1_000) { whole.join(as_a_list(piece)) }
   expect is_right(whole, Truth.of(readings).repeated(100))
 }

@@ -49,6 +49,14 @@ pub fn scaled(shape: Shape, count: Size, seed: Int, exponent: Int) -> List<F64> 
   numbers.map(number => number.ldexp(exponent - present))
 }
 
+// Returns a long list whose true answers are quick to work out from the short one's.
+pub fn shuffled_copies(numbers: [F64], copies: Size) -> List<F64> {
+  var all = List<F64>(), rng = random.new(1)
+  for _ in 0..copies { all.extend(numbers) }
+  rng.shuffle(edit all)
+  all
+}
+
 // Returns a number with a random sign and random digits, whose exponent is from low to high.
 fn with_exponent(edit rng: random.Rng, low: Int, high: Int) -> F64 {
   magnitude = (1.0 + rng.float()).ldexp(rng.between(low, high))

@@ -2,6 +2,7 @@
 // this natively and as a script.
 
 import careful_sums { RunningSummary }
+import ../../tests/filled { as_a_list }
 import ../../tests/samples { Shape }
 
 data Usage {}
@@ -20,11 +21,7 @@ fn add_by(step: Str, edit summary: RunningSummary, numbers: [F64]) {
     "frequencies" => for index, number in numbers { summary.add(number, 1 << (index % 22)) }
     "tens" => for list in numbers.chunks(10) { summary.add_all(list) }
     "thousands" => summary.add_all(numbers)
-    "joins" => for list in numbers.chunks(100) {
-      var other = RunningSummary.new()
-      other.add_all(list)
-      summary.join(other)
-    }
+    "joins" => for list in numbers.chunks(100) { summary.join(as_a_list(list)) }
     else => fail Usage {}
   }
 }

@@ -1,6 +1,7 @@
 // Checks that a long run of a list's own mean doesn't slow its summary down.
 
 import careful_sums { summarize }
+import ../../tests/checks { check }
 import ../../tests/stopwatch { check_ratio }
 import ../../tests/truth { Truth }
 
@@ -9,12 +10,6 @@ const count = 20_000_000
 // In percent of an ordinary list's time. README.md allows more for deviations that are rescaled.
 const about_as_long = 130
 const when_rescaled = 170
-
-data Mismatch { what: Text }
-
-fn check(what: Str, holds: Bool) {
-  if not holds { fail Mismatch { what } }
-}
 
 // Returns copies of `mean`, with one number on each side of it at this index. Every item is
 // written, since a fresh list of zeros would all be one page of memory, and stay in the cache.

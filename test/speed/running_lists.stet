@@ -1,29 +1,19 @@
 // Checks that a running summary takes lists of ten thousand at most three times as slowly as
 // `summarize` takes all of their numbers, whatever their sizes.
 
-import careful_sums { RunningSummary, summarize }
+import careful_sums { summarize }
+import ../../tests/checks { check }
+import ../../tests/filled { in_lists }
 import ../../tests/stopwatch { check_ratio }
 
 const list_size = 10_000
 const allowed_percent = 300
 
-data Mismatch { what: Text }
-
-fn check(what: Str, holds: Bool) {
-  if not holds { fail Mismatch { what } }
-}
-
-fn in_lists(numbers: [F64]) -> RunningSummary {
-  var summary = RunningSummary.new()
-  for list in numbers.chunks(list_size) { summary.add_all(list) }
-  summary
-}
-
 fn check_speed(what: Str, numbers: [F64]) {
   check_ratio(
     what,
     allowed_percent,
-    () => in_lists(numbers).mean(),
+    () => in_lists(numbers, list_size).mean(),
     baseline: () => summarize(numbers).mean(),
   )
 }
@@ -44,7 +34,7 @@ fn check_one_and_then_specks(speck: F64) {
     whole.sample_standard_deviation(),
   )
 
-  lists = in_lists(numbers)
+  lists = in_lists(numbers, list_size)
   check_answers(
     lists.total(),
     lists.mean(),

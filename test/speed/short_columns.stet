@@ -2,6 +2,7 @@
 // shortest that don't.
 
 import careful_sums { summarize }
+import ../../tests/checks { check }
 import ../../tests/stopwatch { check_ratio }
 
 const with_shortcut = 2_048
@@ -11,12 +12,6 @@ const without_shortcut = 2_049
 // twice.
 const given_up_early = 170
 const given_up_late = 230
-
-data Mismatch { what: Text }
-
-fn check(what: Str, holds: Bool) {
-  if not holds { fail Mismatch { what } }
-}
 
 fn highest_mean(numbers: [F64], column_size: Size) -> F64 {
   var mean = 0.0

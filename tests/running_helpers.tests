@@ -1,0 +1,9 @@
+// Helpers for a running summary's tests that only a .tests file can hold.
+
+import careful_sums { RunningSummary }
+import ./filled { as_a_list, one_at_a_time }
+
+// The test that calls this runs once for each way.
+pub fn either_way(numbers: [F64]) -> RunningSummary {
+  if each(true, false) { one_at_a_time(numbers) } else { as_a_list(numbers) }
+}
