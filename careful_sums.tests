@@ -1,6 +1,7 @@
 // Tries every rule at once, on lists from the whole range of floats. The tests in tests/ take one
 // answer at a time, on the lists that are hardest for it.
 
+import ./tests/asking { none_if_overflow }
 import ./tests/truth { Truth }
 
 const largest = F64.max_value()
@@ -36,15 +37,15 @@ fn repeated(numbers: [F64], copies: Size) -> List<F64> {
 
 fn expect_right_answers(numbers: [F64]) {
   truth = Truth.of(numbers)
-  expect truth.allows_total(some(total(numbers)) catch :overflow { none })
+  expect truth.allows_total(none_if_overflow(() => total(numbers)))
   expect truth.allows_mean(mean(numbers))
 
-  population = some(population_variance(numbers)) catch :overflow { none }
-  sample = some(sample_variance(numbers)) catch :overflow { none }
+  population = none_if_overflow(() => population_variance(numbers))
+  sample = none_if_overflow(() => sample_variance(numbers))
   expect truth.allows_variance(population, numbers.size)
   expect truth.allows_variance(sample, numbers.size - 1)
 
-  sample_root = some(sample_standard_deviation(numbers)) catch :overflow { none }
+  sample_root = none_if_overflow(() => sample_standard_deviation(numbers))
   expect truth.allows_standard_deviation(population_standard_deviation(numbers), numbers.size)
   expect truth.allows_standard_deviation(sample_root, numbers.size - 1)
 }

@@ -3,7 +3,8 @@
 // Each list is a shuffle of many copies of a short one, so its true answers are quick to work out.
 
 import careful_sums { Summary }
-import ../tests/checks { Mismatch, check }
+import ../tests/asking { none_if_overflow }
+import ../tests/checks { check }
 import ../tests/plain
 import ../tests/reference
 import ../tests/samples { Shape }
@@ -31,17 +32,17 @@ fn check_same_bits(numbers: [F64], summary: Summary) {
     column = numbers[count * 1000..][..count]
     short = reference.answers(column)
     check("short summary", answers_of(careful_sums.summarize(column)) == short)
-    check("short total", (some(careful_sums.total(column)) catch :overflow { none }) == short.total)
+    check("short total", none_if_overflow(() => careful_sums.total(column)) == short.total)
     check("short mean", careful_sums.mean(column) == short.mean)
   }
 }
 
 fn answers_of(summary: Summary) -> reference.Answers {
   reference.Answers {
-    total: some(summary.total()) catch :overflow { none },
+    total: none_if_overflow(() => summary.total()),
     mean: summary.mean(),
-    population_variance: some(summary.population_variance()) catch :overflow { none },
-    sample_variance: some(summary.sample_variance()) catch :overflow { none },
+    population_variance: none_if_overflow(() => summary.population_variance()),
+    sample_variance: none_if_overflow(() => summary.sample_variance()),
   }
 }
 
@@ -77,8 +78,8 @@ fn check_summary(name: Str, short_list: [F64], variance_overflows: Bool = false)
   check("population root", truth.allows_standard_deviation(population, numbers.size))
   check("sample root", truth.allows_standard_deviation(sample, numbers.size - 1))
   if variance_overflows {
-    _ = summary.sample_variance() catch :overflow { return }
-    fail Mismatch { what: "overflow" }
+    check("overflow", none_if_overflow(() => summary.sample_variance()) is none)
+    return
   }
 
   check("plain total", truth.allows_plain_total(plain.total(numbers)))

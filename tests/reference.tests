@@ -2,14 +2,15 @@
 
 import careful_sums
 import random
+import ./asking { none_if_overflow }
 import ./samples { Shape }
 
 fn bits_of(answer: F64?) -> u64? { answer.map(x => x.bits()) }
 
 fn expect_same_answers(numbers: [F64]) {
   expected = answers(numbers)
-  total = some(careful_sums.total(numbers)) catch :overflow { none }
-  parallel_total = some(careful_sums.parallel_total(numbers)) catch :overflow { none }
+  total = none_if_overflow(() => careful_sums.total(numbers))
+  parallel_total = none_if_overflow(() => careful_sums.parallel_total(numbers))
   expect bits_of(total) == bits_of(expected.total)
   expect bits_of(parallel_total) == bits_of(expected.total)
   expect careful_sums.mean(numbers).bits() == expected.mean.bits()
@@ -20,9 +21,9 @@ fn expect_same_answers(numbers: [F64]) {
 }
 
 fn expect_same_summary(summary: careful_sums.Summary, expected: Answers) {
-  total = some(summary.total()) catch :overflow { none }
-  population = some(summary.population_variance()) catch :overflow { none }
-  sample = some(summary.sample_variance()) catch :overflow { none }
+  total = none_if_overflow(() => summary.total())
+  population = none_if_overflow(() => summary.population_variance())
+  sample = none_if_overflow(() => summary.sample_variance())
   expect bits_of(total) == bits_of(expected.total)
   expect summary.mean().bits() == expected.mean.bits()
   expect bits_of(population) == bits_of(expected.population_variance)

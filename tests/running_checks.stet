@@ -1,59 +1,45 @@
 // Judges a running summary by the true answers for what went into it.
 
 import careful_sums { Problem, RunningSummary }
+import ./asking { none_if_overflow, problem_of }
 import ./truth { Truth }
 
-// Says whether each answer is within its bound, or else fails as README.md says that it should.
-pub fn is_right(summary: RunningSummary, truth: Truth) -> Bool {
-  count = truth.count
-  total = outcome(() => summary.total())
-  mean = outcome(() => summary.mean())
-  population = outcome(() => summary.population_variance())
-  sample = outcome(() => summary.sample_variance())
-  population_root = outcome(() => summary.population_standard_deviation())
-  sample_root = outcome(() => summary.sample_standard_deviation())
-  if summary.count != count or not is_total(total, truth) { return false }
-  if count == 0 {
-    return [mean, population, sample, population_root, sample_root].all(
-      each => each is :problem(:empty)
-    )
-  }
-
-  mean is :answer(value)
-    and truth.allows_mean(value)
-    and is_variance(population, truth, count)
-    and population_root is :answer(root)
-    and truth.allows_standard_deviation(root, count)
-    and if count == 1 {
-      sample is :problem(:only_one) and sample_root is :problem(:only_one)
-    } else {
-      is_variance(sample, truth, count - 1) and is_standard_deviation(sample_root, truth, count - 1)
-    }
+// Says whether each answer is within its bound, or else fails as README.md says that it should. A
+// problem that no bound could allow is passed on.
+pub fn is_right(summary: RunningSummary, truth: Truth) -> Bool fails Problem {
+  total = none_if_overflow(() => summary.total())
+  summary.count == truth.count
+    and truth.allows_total(total)
+    and total?.bits() != (-0.0).bits()
+    and is_right_as_a_population(summary, truth)
+    and is_right_as_a_sample(summary, truth)
 }
 
-type Outcome = answer(F64) | problem(Problem)
+fn is_right_as_a_population(summary: RunningSummary, truth: Truth) -> Bool fails Problem {
+  if truth.count == 0 {
+    return problem_of(() => summary.mean()) == :empty
+      and problem_of(() => summary.population_variance()) == :empty
+      and problem_of(() => summary.population_standard_deviation()) == :empty
+  }
 
-fn outcome(ask: fn() -> F64 fails Problem) -> Outcome {
-  Outcome.answer(ask()) catch problem { :problem(problem) }
+  truth.allows_mean(summary.mean())
+    and is_variance(none_if_overflow(() => summary.population_variance()), truth, truth.count)
+    and truth.allows_standard_deviation(summary.population_standard_deviation(), truth.count)
 }
 
-fn is_total(total: Outcome, truth: Truth) -> Bool {
-  match total {
-    :answer(value) => truth.allows_total(value) and value.bits() != (-0.0).bits()
-    :problem(problem) => problem is :overflow and truth.allows_total(none)
+fn is_right_as_a_sample(summary: RunningSummary, truth: Truth) -> Bool fails Problem {
+  if truth.count < 2 {
+    expected: Problem = if truth.count == 0 { :empty } else { :only_one }
+    return problem_of(() => summary.sample_variance()) == expected
+      and problem_of(() => summary.sample_standard_deviation()) == expected
   }
+
+  variance = none_if_overflow(() => summary.sample_variance())
+  root = none_if_overflow(() => summary.sample_standard_deviation())
+  is_variance(variance, truth, truth.count - 1)
+    and truth.allows_standard_deviation(root, truth.count - 1)
 }
 
-fn is_variance(variance: Outcome, truth: Truth, divisor: Int) -> Bool {
-  match variance {
-    :answer(value) => truth.allows_variance(value, divisor) and value.bits() == value.abs().bits()
-    :problem(problem) => problem is :overflow and truth.allows_variance(none, divisor)
-  }
-}
-
-fn is_standard_deviation(root: Outcome, truth: Truth, divisor: Int) -> Bool {
-  match root {
-    :answer(value) => truth.allows_standard_deviation(value, divisor)
-    :problem(problem) => problem is :overflow and truth.allows_standard_deviation(none, divisor)
-  }
+fn is_variance(variance: F64?, truth: Truth, divisor: Int) -> Bool {
+  truth.allows_variance(variance, divisor) and variance?.bits() == variance?.abs().bits()
 }

@@ -1,6 +1,7 @@
 // A list is the one step that rounds, so these try it on the lists that are hardest for it.
 
 import careful_sums { RunningSummary }
+import ./asking { none_if_overflow }
 import ./filled { as_a_list, in_lists, one_at_a_time }
 import ./running_checks { is_right }
 import ./samples { Shape }
@@ -173,15 +174,16 @@ test "lists of every magnitude keep their bits" {
   for shape in Shape.all {
     for exponent in -1074..=1024 by 3 {
       summary = in_lists(samples.scaled(shape, 20, exponent, exponent), 7)
-      total = summary.total() catch :overflow { F64.infinity() }
-      for answer in [total, summary.mean()] { digest = digest *% 31 +% answer.bits() }
+      answers: List<F64?> = [
+        none_if_overflow(() => summary.total()),
+        summary.mean(),
+        none_if_overflow(() => summary.population_variance()),
+        none_if_overflow(() => summary.sample_variance()),
+        summary.population_standard_deviation(),
+        none_if_overflow(() => summary.sample_standard_deviation()),
+      ]
 
-      population = summary.population_variance() catch :overflow { F64.infinity() }
-      sample = summary.sample_variance() catch :overflow { F64.infinity() }
-      sample_root = summary.sample_standard_deviation() catch :overflow { F64.infinity() }
-      for answer in [population, sample, summary.population_standard_deviation(), sample_root] {
-        digest = digest *% 31 +% answer.bits()
-      }
+      for answer in answers { digest = digest *% 31 +% (answer else F64.infinity()).bits() }
     }
   }
 

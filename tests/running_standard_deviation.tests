@@ -1,4 +1,5 @@
 import careful_sums { RunningSummary }
+import ./asking { none_if_overflow }
 import ./filled { as_a_list, one_at_a_time }
 import ./running_helpers { either_way }
 import ./samples { Shape }
@@ -12,7 +13,7 @@ fn expect_standard_deviations(summary: RunningSummary, population: F64, sample: 
 }
 
 fn expect_accurate(summary: RunningSummary, truth: Truth) {
-  sample = some(summary.sample_standard_deviation()) catch :overflow { none }
+  sample = none_if_overflow(() => summary.sample_standard_deviation())
   expect truth.allows_standard_deviation(summary.population_standard_deviation(), truth.count)
   expect truth.allows_standard_deviation(sample, truth.count - 1)
 }

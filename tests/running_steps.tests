@@ -2,6 +2,7 @@
 
 import careful_sums { Problem, RunningSummary }
 import random
+import ./asking { problem_of }
 import ./filled { as_a_list }
 import ./running_checks { is_right }
 import ./samples { Shape }
@@ -54,11 +55,6 @@ fn Tracked.join(edit self, other: Tracked) {
     @summary.join(other.summary)
     @truth = @truth.plus(other.truth)
   }
-}
-
-fn problem_of(step: fn() fails Problem) -> Problem? {
-  step() catch problem { return problem }
-  none
 }
 
 test "any steps give accurate answers, or are refused for the right reason" (steps: Steps) {

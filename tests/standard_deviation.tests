@@ -1,5 +1,6 @@
 import careful_sums { parallel_summarize, population_standard_deviation }
 import careful_sums { sample_standard_deviation, summarize }
+import ./asking { none_if_overflow }
 import ./samples { Shape }
 import ./truth { Truth }
 
@@ -10,9 +11,9 @@ const infinity = F64.infinity()
 // A sample's of none is an overflow.
 fn by_every_route(numbers: [F64]) -> (F64, F64?) {
   population = population_standard_deviation(numbers)
-  sample = some(sample_standard_deviation(numbers)) catch :overflow { none }
+  sample = none_if_overflow(() => sample_standard_deviation(numbers))
   for summary in [summarize(numbers), parallel_summarize(numbers)] {
-    summarys_sample = some(summary.sample_standard_deviation()) catch :overflow { none }
+    summarys_sample = none_if_overflow(() => summary.sample_standard_deviation())
     expect summary.population_standard_deviation().bits() == population.bits()
     expect summarys_sample.map(x => x.bits()) == sample.map(x => x.bits())
   }
