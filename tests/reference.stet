@@ -1,5 +1,5 @@
-// The package's order of operations, written plainly, one number at a time. It's what the package
-// did before it was tuned, and the package still has to give these answers to the last bit.
+// The package's order of operations, written plainly, one number at a time. However the package
+// is tuned, it has to give these answers to the last bit.
 
 // An answer of none is an overflow.
 pub data Answers { total: F64?, mean: F64, population_variance: F64?, sample_variance: F64? }

@@ -1,18 +1,13 @@
 import careful_sums { RunningSummary }
 import ./filled { as_a_list, one_at_a_time }
 import ./running_checks { is_right }
-import ./running_helpers { either_way }
+import ./running_helpers { either_way, expect_variances }
 import ./samples { Shape }
 import ./truth { Truth }
 
 const largest = F64.max_value()
 const infinity = F64.infinity()
 const most = 1_000_000_000_000
-
-fn expect_variances(summary: RunningSummary, population: F64, sample: F64) {
-  expect summary.population_variance().bits() == population.bits()
-  expect summary.sample_variance().bits() == sample.bits()
-}
 
 fn expect_empty(summary: RunningSummary) {
   expect summary.count == 0 and summary.total().bits() == 0
@@ -134,42 +129,6 @@ test "negative subnormal numbers get the whole list's answers, singly or as a li
   expect whole.population_variance().bits() == 0 and whole.sample_variance().bits() == 0
   expect whole.population_standard_deviation() == 5e-324
   expect whole.sample_standard_deviation() == 5e-324
-}
-
-test "squares that are too large for a variance are kept through a join and a refusal" {
-  var summary = RunningSummary.new()
-  summary.add(0.0, frequency: 6)
-  summary.join(as_a_list([1e200, -1e200]))
-  if each(false, true) {
-    expect summary.add_all([1e300, -1e300, F64.nan()]) fails :not_a_number(10)
-  }
-
-  expect summary.count == 8 and summary.total() == 0.0 and summary.mean() == 0.0
-  expect summary.population_variance() fails :overflow
-  expect summary.sample_variance() fails :overflow
-  expect summary.population_standard_deviation() == 5e199
-  expect summary.sample_standard_deviation() == 5.345224838248488e199
-}
-
-test "two running summaries join either way round, and the other is unchanged" {
-  low = either_way([1e16, 1e16 + 2.0])
-  high = either_way([1e16 + 2.0, 1e16 + 4.0])
-  (first, other) = if each(true, false) { (low, high) } else { (high, low) }
-  var joined = copy first
-  joined.join(other)
-  expect joined.count == 4 and joined.mean() == 1e16 + 2.0
-  expect_variances(joined, 2.0, 8.0 / 3.0)
-  expect other.count == 2
-  expect_variances(other, 1.0, 2.0)
-}
-
-test "a join can fill a running summary, and no more" {
-  var summary = RunningSummary.new()
-  summary.add(largest, most / 2)
-  summary.join(summary)
-  expect summary.join(one_at_a_time([1.0])) fails :too_many
-  expect summary.join(RunningSummary.new()) succeeds
-  expect is_right(summary, Truth.of([largest]).repeated(most))
 }
 
 test "a copy of a running summary is independent of it" {

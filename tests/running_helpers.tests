@@ -7,3 +7,13 @@ import ./filled { as_a_list, one_at_a_time }
 pub fn either_way(numbers: [F64]) -> RunningSummary {
   if each(true, false) { one_at_a_time(numbers) } else { as_a_list(numbers) }
 }
+
+pub fn expect_variances(summary: RunningSummary, population: F64, sample: F64) {
+  expect summary.population_variance().bits() == population.bits()
+  expect summary.sample_variance().bits() == sample.bits()
+}
+
+pub fn expect_standard_deviations(summary: RunningSummary, population: F64, sample: F64) {
+  expect summary.population_standard_deviation().bits() == population.bits()
+  expect summary.sample_standard_deviation().bits() == sample.bits()
+}

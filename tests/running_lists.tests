@@ -67,7 +67,7 @@ test "a list that overflows on the way is accurate" (pairs: u8, seed: Int) {
   expect is_right(as_a_list(numbers), Truth.of(numbers))
 }
 
-test "lists whose squares underflow are accurate, and never give a negative variance" (
+test "lists whose squares would underflow are accurate, and never give a negative variance" (
   shape: Shape,
   seed: Int,
   more: u8,
@@ -77,6 +77,13 @@ test "lists whose squares underflow are accurate, and never give a negative vari
   target = each(-460, -484, -512, -525, -538, -541)
   numbers = made.map(number => number.ldexp(target - exponent))
   expect is_right(in_lists(numbers, each(2, 100)), Truth.of(numbers))
+}
+
+test "no error builds up over many tiny or huge lists" {
+  list = samples.scaled(:positive, 3, 1, each(-700, -535, 700))
+  var summary = RunningSummary.new()
+  for _ in 0..20_000 { summary.add_all(list) }
+  expect is_right(summary, Truth.of(list).repeated(20_000))
 }
 
 test "a column that's typed in and the same column pasted may total differently" {

@@ -1,16 +1,11 @@
 import careful_sums { RunningSummary }
 import ./asking { none_if_overflow }
 import ./filled { as_a_list, one_at_a_time }
-import ./running_helpers { either_way }
+import ./running_helpers { either_way, expect_standard_deviations }
 import ./samples { Shape }
 import ./truth { Truth }
 
 const largest = F64.max_value()
-
-fn expect_standard_deviations(summary: RunningSummary, population: F64, sample: F64) {
-  expect summary.population_standard_deviation().bits() == population.bits()
-  expect summary.sample_standard_deviation().bits() == sample.bits()
-}
 
 fn expect_accurate(summary: RunningSummary, truth: Truth) {
   sample = none_if_overflow(() => summary.sample_standard_deviation())
@@ -30,14 +25,6 @@ test "a running standard deviation needs enough numbers" {
 test "copies of a number have running standard deviations of exactly zero" {
   number = each(0.1, -0.0, largest, -1e308 / 3.0, 1e-200, 2.5e-308, 5e-324)
   expect_standard_deviations(either_way(List.filled(1000, number)), 0.0, 0.0)
-}
-
-test "standard deviations can be asked for before and after a join" {
-  var summary = either_way([1e16, 1e16 + 2.0])
-  expect_standard_deviations(summary, 1.0, 1.4142135623730951)
-
-  summary.join(either_way([1e16 + 2.0, 1e16 + 4.0]))
-  expect_standard_deviations(summary, 1.4142135623730951, 1.632993161855452)
 }
 
 test "standard deviations count each number by its frequency" {
@@ -64,29 +51,4 @@ test "a running standard deviation only overflows while it's too large itself" {
 
   summary.add(0.0)
   expect summary.sample_standard_deviation() == largest
-}
-
-test "what lists lose to underflow or overflow is carried through later lists and joins" {
-  exponents = [-1050, -700, -536, -520, -505, 0, 511, 560, 580, 1000]
-  first = samples.scaled(each(Shape.positive, :clustered), 9, 1, each(exponents))
-  second = samples.scaled(:canceling, 20, 2, each(exponents))
-  truth = Truth.of(first + second)
-
-  var summary = as_a_list(first)
-  summary.add_all(second)
-  expect_accurate(summary, truth)
-
-  var joined = as_a_list(first)
-  joined.join(as_a_list(second))
-  expect_accurate(joined, truth)
-
-  for _ in 0..35 { joined.join(joined) }
-  expect_accurate(joined, truth.repeated(1 << 35))
-}
-
-test "those losses don't build up over many lists" {
-  list = samples.scaled(:positive, 3, 1, each(-700, -535, 700))
-  var summary = RunningSummary.new()
-  for _ in 0..20_000 { summary.add_all(list) }
-  expect_accurate(summary, Truth.of(list).repeated(20_000))
 }

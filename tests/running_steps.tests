@@ -20,7 +20,7 @@ fn Tracked.new() -> Tracked {
   Tracked { summary: RunningSummary.new(), truth: Truth.of([]) }
 }
 
-// The ticket's rule for a step that offers these numbers, and would raise the count by `more`.
+// README.md's rule for a step that offers these numbers, and would raise the count by `more`.
 fn refusal(count: Int, offered: [F64], more: Int) -> Problem? {
   for place, number in offered {
     if number.is_nan() { return :not_a_number(count + place) }

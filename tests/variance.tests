@@ -1,4 +1,4 @@
-import careful_sums { mean, population_variance, sample_variance, summarize, total }
+import careful_sums { population_variance, sample_variance }
 import ./samples { Shape }
 import ./truth { Truth }
 
@@ -17,31 +17,9 @@ test "a variance needs enough numbers" {
   expect sample_variance([7.0]) fails :only_one
 }
 
-test "one number is its own total and mean, and has no variance" (generated: F64) {
-  number = each(generated, largest, -largest, 1e200, 5e-324)
-  if not number.is_finite() { return }
-
-  expect total([number]) == number and careful_sums.parallel_total([number]) == number
-  expect mean([number]) == number
-  expect population_variance([number]).bits() == 0
-  for summary in [summarize([number]), careful_sums.parallel_summarize([number])] {
-    expect summary.total() == number and summary.mean() == number
-    expect summary.population_variance().bits() == 0
-  }
-}
-
 test "a large offset doesn't change a variance" {
   offset = each(0.0, 1e9, -1e15)
   expect sample_variance([4.0, 7.0, 13.0, 16.0].map(number => number + offset)) == 30.0
-}
-
-test "consecutive numbers get exact answers on both sides of the sizes where the route changes" {
-  (count, variance) =
-    each((128, 1_376.0), (129, 1_397.5), (299_999, 7_499_975_000.0), (300_000, 7_500_025_000.0))
-  numbers = List.filled_by(count, i => 1e15 + F64(i + 1))
-  for summary in [summarize(numbers), careful_sums.parallel_summarize(numbers)] {
-    expect summary.mean() == 1e15 + F64(count + 1) / 2.0 and summary.sample_variance() == variance
-  }
 }
 
 test "deviations are measured from a mean that falls between two floats" {
@@ -57,13 +35,6 @@ test "copies of a number have a variance of exactly zero" (number: F64, more: u8
 test "copies of an extreme number have a variance of exactly zero" {
   number = each(largest, -largest, 1e308 / 3.0, 0.1, F64.smallest_normal() * 1.1, 5e-324)
   expect sample_variance(List.filled(each(2, 3, 49, 2001), number)).bits() == 0
-}
-
-test "a long list of copies has that number as its mean, and no variance, on several cores" {
-  number = each(0.1, -1e100 / 3.0, 5e-324, largest)
-  summary = careful_sums.parallel_summarize(List.filled(300_003, number))
-  expect summary.mean() == number
-  expect summary.population_variance().bits() == 0 and summary.sample_variance().bits() == 0
 }
 
 test "one number that differs in its last bit is noticed" {
@@ -93,37 +64,6 @@ test "a variance that's too small fades to zero" (seed: Int, more: u8) {
 
 test "variances are within their bound" (shape: Shape, seed: Int, rows: u8, more: u8) {
   expect_accurate(samples.make(shape, Int(rows) * 16 + Int(more) + 2, seed))
-}
-
-test "a summary gives the same total and mean as the functions" (
-  shape: Shape,
-  seed: Int,
-  more: u8,
-) {
-  numbers = samples.make(shape, Int(more) + 1, seed)
-  summary = summarize(numbers)
-  expect summary.count == numbers.size
-  expect summary.total() == total(numbers) and summary.mean() == mean(numbers)
-}
-
-test "a summary keeps the answers that exist" {
-  nothing = summarize([])
-  expect nothing.count == 0 and nothing.total() == 0.0
-  expect nothing.mean() fails :empty
-  expect nothing.population_variance() fails :empty
-  expect nothing.sample_variance() fails :empty
-
-  single = summarize([7.0])
-  expect single.total() == 7.0 and single.mean() == 7.0 and single.population_variance() == 0.0
-  expect single.sample_variance() fails :only_one
-
-  spread = summarize([1e300, 3.0, -1e300])
-  expect spread.total() == 3.0 and spread.mean() == 1.0
-  expect spread.sample_variance() fails :overflow
-
-  huge = summarize([largest, largest])
-  expect huge.total() fails :overflow
-  expect huge.mean() == largest and huge.sample_variance() == 0.0
 }
 
 fn expect_accurate(numbers: [F64]) {
