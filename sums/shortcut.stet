@@ -10,22 +10,12 @@
 // In the comments on error, u is 2^-53, n is how many terms a sum has, and A is the sum of their
 // magnitudes.
 
-import parallel
-import ./compensated { are_finite, two_sum }
+import ./compensated { are_finite }
+import ./cores { tally_in_parts }
 import ./estimate { Estimate }
 import ./full { Answers }
 import ./lanes
-
-const lane_count = 8
-
-// On one core, the full calculation is as quick beyond this. It's also the most that may be tallied
-// at once, since a tally's loss grows with the square of its size, and its budget doesn't.
-const max_size = 2048
-
-claim every count in lane_count..=max_size { worst_loss(count) <= tally_budget * count }
-
-// This reaches past the end of a list, where the next column or part usually is.
-const prefetch_distance = 1024
+import ./tally { Tally, lane_count, max_size }
 
 pub simd fn total(numbers: [F64]) -> F64? {
   claim if result is some(answer) { are_finite(numbers) and answer.is_finite() }
@@ -149,7 +139,7 @@ inline fn tally_numbers(numbers: [F64]) -> Tally {
   proved require numbers.size <= max_size
   claim if result.value.is_finite() { are_finite(numbers) }
 
-  tally(numbers, number => (number, number.abs()))
+  tally.of(numbers, number => (number, number.abs()))
 }
 
 inline fn sum_estimate(numbers: Tally, count: Size) -> Estimate {
@@ -179,7 +169,7 @@ inline fn tally_scaled_squares(
 
   low = scaled(center.error - center.doubt)
   high = scaled(center.error + center.doubt)
-  tally(numbers, number => {
+  tally.of(numbers, number => {
     from_low = scaled(number - center.value) - low
     from_high = scaled(number - center.value) - high
     (from_low * from_low, (from_low * from_low - from_high * from_high).abs())
@@ -211,141 +201,6 @@ const doubt_per_term = F64(doubt_budget).ldexp(-106)
 // These are in units of nu²A. The doubt has to cover how far a tally is from the true sum, how far
 // the full calculation is, and the roundings in both of their divisions and in Estimate.
 const doubt_budget = 64
-const tally_budget = 33
 const rounding_budget = 8
 
-claim tally_budget + lanes.loss_per_term + rounding_budget <= doubt_budget
-
-// The most that `tally` can be off by, in units of u²A. This formula was derived by hand.
-//
-// With r rows, the errors come to at most (r + 2)uA, and each goes through at most r + 5 rounded
-// additions.
-spec fn worst_loss(count: Int) -> Int {
-  rows = (count + lane_count - 1) / lane_count
-  (rows + 2) * (rows + 5)
-}
-
-// The compensated sum of some terms, and an ordinary sum on the side that goes into its doubt.
-type Tally { value: F64 = 0.0, error: F64 = 0.0, side: F64 = 0.0 }
-
-fn Tally.plus(self, other: Tally) -> Tally {
-  sum = two_sum(@value, @error).plus(two_sum(other.value, other.error))
-  Tally { value: sum.value, error: sum.error, side: @side + other.side }
-}
-
-// This leaves room for the leftover numbers that the last part gets.
-const part_size = max_size - lane_count
-
-// A core takes this many numbers at a time, so that a busy core doesn't hold up the rest.
-const batch_size = 8 * part_size
-
-// Tallies the parts of a list on several cores. Each join loses at most 3u²A, and there's only one
-// for each part and each batch, so this is well within `tally_budget`.
-fn tally_in_parts(numbers: [F64], tally_of: pure fn([F64]) -> Tally) -> Tally {
-  require numbers.size >= lane_count
-  claim if result.value.is_finite() { are_finite(numbers) }
-
-  batches = parallel.filled_by(piece_count(numbers, batch_size), index => {
-    tally_batch(piece(numbers, batch_size, index), tally_of)
-  })
-
-  var sum = Tally {}
-  for index, batch in batches {
-    invariant if sum.value.is_finite() { are_finite(numbers[..start(numbers, batch_size, index)]) }
-
-    sum = sum.plus(batch)
-  }
-
-  sum
-}
-
-fn tally_batch(numbers: [F64], tally_of: pure fn([F64]) -> Tally) -> Tally {
-  require numbers.size >= lane_count
-  claim if result.value.is_finite() { are_finite(numbers) }
-
-  var sum = Tally {}
-  for index in 0..piece_count(numbers, part_size) {
-    invariant if sum.value.is_finite() { are_finite(numbers[..start(numbers, part_size, index)]) }
-
-    sum = sum.plus(with_vectors(piece(numbers, part_size, index), tally_of))
-  }
-
-  sum
-}
-
-// Cuts a list into pieces of this size. The last one also gets any numbers that are too few for a
-// row of their own.
-inline fn piece(numbers: [F64], size: Size, index: Int) -> [F64] {
-  numbers[start(numbers, size, index)..start(numbers, size, index + 1)]
-}
-
-inline fn start(numbers: [F64], size: Size, index: Int) -> Int {
-  if index < piece_count(numbers, size) { index * size } else { numbers.size }
-}
-
-inline fn piece_count(numbers: [F64], size: Size) -> Size { (numbers.size - lane_count) / size + 1 }
-
-simd fn with_vectors(part: [F64], tally_of: pure fn([F64]) -> Tally) -> Tally { tally_of(part) }
-
-type Lanes<n> { values: [F64; n], errors: [F64; n], sides: [F64; n] }
-
-// Adds up `terms` of each number: the first with compensation, and the second on the side.
-inline fn tally(numbers: [F64], terms: pure fn(F64) -> (F64, F64)) -> Tally {
-  require numbers.size >= lane_count
-  proved require numbers.size <= max_size
-  claim if result.value.is_finite() {
-    every number in numbers { terms(number).0.is_finite() }
-  }
-
-  // The first row is the one that may be short, so that a whole row can be read and then masked.
-  var at: Size = (numbers.size - 1) % lane_count + 1
-  var values = [0.0; lane_count], errors = [0.0; lane_count], sides = [0.0; lane_count]
-  for lane in 0..lane_count {
-    (term, side) = terms(numbers[lane])
-    values[lane] = if lane < at { term } else { 0.0 }
-    sides[lane] = if lane < at { side } else { 0.0 }
-  }
-
-  while at + lane_count <= numbers.size {
-    invariant (numbers.size - at) % lane_count == 0
-    invariant if are_finite(values) {
-      every i in 0..at { terms(numbers[i]).0.is_finite() }
-    }
-
-    numbers.prefetch(at + prefetch_distance)
-    for lane in 0..lane_count {
-      invariant if are_finite(values) {
-        every i in 0..at + lane { terms(numbers[i]).0.is_finite() }
-      }
-
-      (term, side) = terms(numbers[at + lane])
-      step = two_sum(values[lane], term)
-      values[lane] = step.value
-      errors[lane] += step.error
-      sides[lane] += side
-    }
-
-    at += lane_count
-  }
-
-  four = halved<4>(values, errors, sides)
-  two = halved<2>(four.values, four.errors, four.sides)
-  one = halved<1>(two.values, two.errors, two.sides)
-  Tally { value: one.values[0], error: one.errors[0], side: one.sides[0] }
-}
-
-// Joins each of the first n lanes with one of the second n, and keeps the corrections of both.
-inline fn halved<n>(values: [F64], errors: [F64], sides: [F64]) -> Lanes<n> {
-  require values.size == 2 * n, errors.size == 2 * n, sides.size == 2 * n
-  claim if are_finite(result.values) { are_finite(values) }
-
-  var joined = Lanes<n> { values: [0.0; n], errors: [0.0; n], sides: [0.0; n] }
-  for lane in 0..n {
-    step = two_sum(values[lane], values[lane + n])
-    joined.values[lane] = step.value
-    joined.errors[lane] = (errors[lane] + errors[lane + n]) + step.error
-    joined.sides[lane] = sides[lane] + sides[lane + n]
-  }
-
-  joined
-}
+claim tally.loss_per_term + lanes.loss_per_term + rounding_budget <= doubt_budget

@@ -54,7 +54,7 @@ fn always_rounding_up(rows: Size) -> List<F64> {
 }
 
 test "so is one that's done in parts, whatever is left for the last" {
-  count = each(part_size, 2 * part_size, batch_size, 2 * batch_size)
+  count = each(cores.part_size, 2 * cores.part_size, cores.batch_size, 2 * cores.batch_size)
     + each(-1, 0, 1, lane_count - 1, lane_count)
   numbers = samples.make(each(Shape.positive, :canceling), count, count)
   expect_tally_within_bound(numbers, tally_in_parts(numbers, part => tally_numbers(part)))
