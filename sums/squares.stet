@@ -17,7 +17,7 @@ pub inline fn Squares.too_large_for_a_variance(self) -> Compensated? {
   if not @sum.scaled.is_finite() and @rescaled is some(:reduced(reduced)) { reduced } else { none }
 }
 
-// Sums the squared deviations from `center`. The shortcut's `tally_squares` has to round each
+// Sums the squared deviations from `center`. The shortcut's `doubt.tally_squares` has to round each
 // square just as this does.
 //
 // Nothing is subtracted from these squares, which is why a variance is never negative. Each is off

@@ -1,4 +1,6 @@
-// The shortcut's vector loop, which adds a short list in the quickest order.
+// The shortcut's vector loop, which adds a short list in the quickest order. It takes the same step
+// as `lanes.sum_of`, but has to be a loop of its own for speed. It has half the lanes, no blocks
+// and no leftovers, and joins its lanes in halves.
 //
 // In the comments on error, u is 2^-53, n is how many terms a sum has, and A is the sum of their
 // magnitudes.
