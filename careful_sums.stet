@@ -14,13 +14,14 @@ must not panic
 
 import big { Integer }
 import ./sums/compensated { Compensated, are_finite }
+import ./sums/digits { quanta }
 import ./sums/full { Answers, are_moderate, not_finite }
 import ./sums/lanes
 import ./sums/rescaled
 import ./sums/scaling { Sum, magnified, quantum, quantum_bits, zoom, zoom_bits }
 import ./sums/shortcut
 import ./sums/squares { Squares }
-import ./sums/wide { WideSum, quanta }
+import ./sums/wide { WideSum }
 
 // Why there's no answer. If several numbers aren't finite, it's about the first of them.
 pub type Problem =

@@ -3,18 +3,15 @@
 // Every finite F64 is a whole number of 2^-1074ths, so a product of two is a whole number of
 // 2^-2148ths. This keeps that whole number, in a fixed amount of memory.
 //
-// It multiplies in digits of 20 bits, so that adding a product needs no integer of over 53 bits. A
-// script would keep such an integer as a BigInt, and take about fifty times as long.
+// Adding to it mustn't need an integer of over 53 bits. digits.stet says why.
 
 import big { Integer }
+import ./digits { Binary, Digits, digit_bits, low_digit, max_exponent, quanta, radix, weight }
+import ./limb_lemmas { value_of }
 import ./scaling { quantum_bits, shrink_bits }
 
 // A WideSum counts in units of 2^-fraction_bits.
 pub const fraction_bits = 2 * quantum_bits
-
-const digit_bits = 20
-const radix = 1 << digit_bits
-const max_exponent = 2046
 
 // A product may be multiplied by up to 2^max_shift as it's added, and by a number of copies. The
 // most that a running summary needs is to undo `shrink` in a block's sum, and then double it.
@@ -51,21 +48,6 @@ spec fn is_within(limbs: [Int], load: Int) -> Bool {
 
 // The sum times 2^fraction_bits.
 pub spec fn WideSum.value(self) -> Int { value_of(@limbs) + @top * weight(limb_count) }
-
-spec fn value_of(limbs: [Int]) -> Int {
-  last = limbs.last() else return 0
-  value_of(limbs[..limbs.size - 1]) + last * weight(limbs.size - 1)
-}
-
-spec fn weight(index: Int) -> Int { Int(2).power(digit_bits * index) }
-
-// How many 2^-1074ths a finite float is, as IEEE 754 defines it.
-pub spec fn quanta(number: F64) -> Int {
-  bits = Int(number.bits() % (1 << 63))
-  (biased, fraction) = (bits / (1 << 52), bits % (1 << 52))
-  magnitude = if biased == 0 { fraction } else { (fraction + (1 << 52)) * Int(2).power(biased - 1) }
-  if number.bits() >= 1 << 63 { -magnitude } else { magnitude }
-}
 
 pub fn WideSum.new() -> WideSum {
   claim result.value() == 0 and result.terms == 0
@@ -117,9 +99,9 @@ inline fn WideSum.add_copies(edit self, left: Binary, right: Binary, copies: Cop
   aligned = left.aligned(position)
   @step(at, aligned, right.times(low_digit(copies)))
   if copies >= radix { @step(at + 1, aligned, right.times(copies >> digit_bits)) }
-  proof next_weight(at)
+  proof limb_lemmas.next_weight(at)
   prove @value() == (old self).value() + copies * right.mantissa() * (aligned.value() * weight(at))
-  proof exponents_add(left, right, shift, copies, aligned.value() * weight(at))
+  proof limb_lemmas.exponents_add(left, right, shift, copies, aligned.value() * weight(at))
 }
 
 // Adds a * b * radix^at units.
@@ -135,7 +117,7 @@ inline fn WideSum.step(edit self, at: Int, a: Digits, b: Digits) {
   add_to(edit @limbs, at + 4, a.d3 * b.d1 + a.d2 * b.d2 + a.d1 * b.d3)
   add_to(edit @limbs, at + 5, a.d3 * b.d2 + a.d2 * b.d3)
   add_to(edit @limbs, at + 6, a.d3 * b.d3)
-  proof next_weights(at)
+  proof limb_lemmas.next_weights(at)
 
   @terms = proof_only(@terms + 1)
   if @load < max_load {
@@ -153,7 +135,7 @@ inline fn add_to(edit limbs: [Int; limb_count], at: Int, amount: Int) {
   claim value_of(limbs) == value_of(old limbs) + amount * weight(at)
 
   limbs[at] += amount
-  proof one_limb_changed(old limbs, limbs, at)
+  proof limb_lemmas.one_limb_changed(old limbs, limbs, at)
 }
 
 // Leaves each limb its lowest digit and the rest of the limb below, and returns the rest of the
@@ -172,8 +154,8 @@ fn carry(edit limbs: [Int; limb_count]) -> Int {
     limb = limbs[index]
     limbs[index] = low_digit(limb) + carried
     carried = limb >> digit_bits
-    proof one_limb_changed(before, limbs, index)
-    proof next_weight(index)
+    proof limb_lemmas.one_limb_changed(before, limbs, index)
+    proof limb_lemmas.next_weight(index)
   }
 
   carried
@@ -185,7 +167,7 @@ pub fn WideSum.join(edit self, other: WideSum) {
   claim @value() == (old self).value() + other.value()
 
   for index in 0..limb_count { @limbs[index] += other.limbs[index] }
-  proof limbs_added(old @limbs, other.limbs, @limbs)
+  proof limb_lemmas.limbs_added(old @limbs, other.limbs, @limbs)
   @top += other.top
   @terms = proof_only(@terms + other.terms)
   if @load + other.load <= max_load {
@@ -202,132 +184,19 @@ pub fn WideSum.units(self) -> Integer {
   claim result.value() == @value()
 
   var units = Integer.from_i128(@top).shl(limb_count * digit_bits)
-  proof same_power(limb_count * digit_bits)
+  proof limb_lemmas.same_power(limb_count * digit_bits)
   for group in 0..limb_count / 4 {
     invariant units.value() == value_of(@limbs[..4 * group]) + @top * weight(limb_count)
 
     at = 4 * group
     upper = @limbs[at + 2] + radix * i128(@limbs[at + 3])
     four = @limbs[at] + radix * (@limbs[at + 1] + radix * upper)
-    proof same_power(at * digit_bits)
-    proof four_more_limbs(@limbs, at)
+    proof limb_lemmas.same_power(at * digit_bits)
+    proof limb_lemmas.four_more_limbs(@limbs, at)
     if four != 0 {
       units = units.add(Integer.from_i128(four).shl(at * digit_bits))
     }
   }
 
   units
-}
-
-// A float's mantissa is in two parts, so that each has room to be multiplied by a digit.
-type Binary { sign: Sign, low: Digit, high: High, exponent: Exponent }
-type Sign = Int where -1 <= it <= 1
-type High = Int where 0 <= it < 1 << (53 - digit_bits)
-type Exponent = Int where 0 <= it <= max_exponent
-
-spec fn Binary.mantissa(self) -> Int { @sign * (@low + radix * @high) }
-spec fn Binary.value(self) -> Int { @mantissa() * Int(2).power(@exponent) }
-
-inline fn Binary.of(number: F64) -> Binary {
-  claim result.value() == quanta(number)
-
-  bits = number.bits()
-  biased = Int((bits >> 52) & 0x7ff)
-
-  // A subnormal number has no leading 1, and the same exponent as the smallest normal one.
-  leading = min(biased, 1)
-  Binary {
-    sign: 1 - 2 * Int(bits >> 63),
-    low: Int(bits & (radix - 1)),
-    high: Int((bits >> digit_bits) & 0xffff_ffff) + leading * (1 << 32),
-    exponent: biased - leading,
-  }
-}
-
-// Returns the digits of mantissa * 2^position, from the limb that has that position.
-inline fn Binary.aligned(self, position: Int) -> Digits {
-  proved require position >= 0
-  claim result.value() * weight(position / digit_bits) == @mantissa() * Int(2).power(position)
-
-  proof shift_is_power(position % digit_bits)
-  proof power_of_sum(2, digit_bits * (position / digit_bits), position % digit_bits)
-
-  // A script shifts a u32 directly, but would call its slow `**` for an Int.
-  @times(Int(u32(1) << (position % digit_bits)))
-}
-
-inline fn Binary.times(self, factor: Digit) -> Digits {
-  claim result.value() == @mantissa() * factor
-
-  signed = @sign * factor
-  low = @low * signed
-  high = @high * signed + (low >> digit_bits)
-  Digits {
-    d0: low_digit(low),
-    d1: low_digit(high),
-    d2: low_digit(high >> digit_bits),
-    d3: high >> (2 * digit_bits),
-  }
-}
-
-type Digits { d0: Digit, d1: Digit, d2: Digit, d3: SignedDigit }
-type Digit = Int where 0 <= it < radix
-type SignedDigit = Int where -radix < it < radix
-
-spec fn Digits.value(self) -> Int { @d0 + radix * (@d1 + radix * (@d2 + radix * @d3)) }
-
-inline fn low_digit(number: Int) -> Digit { number & (radix - 1) }
-
-proof fn exponents_add(left: Binary, right: Binary, shift: Shift, copies: Int, moved: Int) {
-  require moved == left.mantissa() * Int(2).power(left.exponent + right.exponent + shift)
-  claim copies * right.mantissa() * moved
-    == copies * left.value() * right.value() * Int(2).power(shift)
-
-  power_of_sum(2, left.exponent + right.exponent, shift)
-  power_of_sum(2, left.exponent, right.exponent)
-}
-
-proof fn next_weight(at: Int) {
-  require at >= 0
-  claim weight(at + 1) == radix * weight(at)
-}
-
-proof fn next_weights(at: Int) {
-  require at >= 0
-  claim weight(at + 1) == radix * weight(at) and weight(at + 2) == radix * weight(at + 1)
-  claim weight(at + 3) == radix * weight(at + 2) and weight(at + 4) == radix * weight(at + 3)
-  claim weight(at + 5) == radix * weight(at + 4) and weight(at + 6) == radix * weight(at + 5)
-}
-
-proof fn four_more_limbs(limbs: [Int], at: Int) {
-  require 0 <= at <= limbs.size - 4
-
-  spec four = limbs[at] + radix * (limbs[at + 1] + radix * (limbs[at + 2] + radix * limbs[at + 3]))
-  claim value_of(limbs[..at + 4]) == value_of(limbs[..at]) + four * weight(at)
-
-  next_weights(at)
-}
-
-proof fn one_limb_changed(before: [Int], after: [Int], at: Int) {
-  require 0 <= at < before.size, after.size == before.size
-  require every index in 0..before.size { index == at or after[index] == before[index] }
-  claim value_of(after) == value_of(before) + (after[at] - before[at]) * weight(at)
-
-  last = before.size - 1
-  if at < last { one_limb_changed(before[..last], after[..last], at) }
-}
-
-proof fn limbs_added(a: [Int], b: [Int], both: [Int]) {
-  require a.size == both.size, b.size == both.size
-  require every index in 0..both.size { both[index] == a[index] + b[index] }
-  claim value_of(both) == value_of(a) + value_of(b)
-
-  last = both.size - 1
-  if last >= 0 { limbs_added(a[..last], b[..last], both[..last]) }
-}
-
-// The package `big` has its own definition of a power.
-proof fn same_power(exponent: Int) {
-  require exponent >= 0
-  claim big.power(2, exponent) == Int(2).power(exponent)
 }
