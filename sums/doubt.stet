@@ -43,6 +43,7 @@ pub inline fn sum_estimate(numbers: Tally, count: Size) -> Estimate {
 // The ordinary case gets a loop of its own, with no multiplication by 1.
 pub inline fn tally_squares(numbers: [F64], center: Estimate, scale: F64) -> Tally {
   require numbers.size >= lane_count
+  proved require numbers.size <= max_size
 
   if scale == 1.0 {
     tally_scaled_squares(numbers, center, distance => distance)
