@@ -40,6 +40,8 @@ pub type RunningSummary {
   claim @squares.terms <= max_terms_per_number * @count
 
 pub fn RunningSummary.new() -> RunningSummary {
+  claim terminates
+  claim never allocates
   claim result.count == 0 and result.sum.value() == 0 and result.squares.value() == 0
 
   RunningSummary { count: 0, sum: WideSum.new(), squares: WideSum.new() }
